@@ -1,0 +1,25 @@
+# Notes
+
+## Open questions about the spec
+
+- **Which strand does the background describe?** We count both, so A is as likely as T, and C as G.
+  With one strand's counts, a score would have a different chance on each strand, and one cutoff
+  couldn't be right for both.
+- **What is the rate a rate of?** We take it as the chance that one window, read on one strand,
+  matches one motif. It isn't corrected for the number of windows, strands or motifs.
+- **Is a score attainable if its words need a letter that the sequences lack?** We say yes: a score
+  is attainable if any DNA word has it. Its chance is then 0. The other reading changes some
+  cutoffs, but never the matches.
+
+## Rules that must always hold
+
+1. The counts and chances are exactly those that I'd get by listing every word. Nothing is rounded
+   before a decision is made.
+2. My cutoff is the lowest attainable score whose tail chance is at most my rate, and I'm told when
+   there's none.
+3. Chance matches are never likelier than the rate that I gave, on either strand.
+4. Every window that reaches the cutoff is reported once for each strand on which it does, and no
+   other is. So tied scores are always treated alike.
+5. A window with an unknown letter is never scored, and each window is counted either as scored or
+   as skipped.
+6. A file that's damaged is refused before any result is printed.
