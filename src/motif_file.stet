@@ -1,0 +1,96 @@
+// Reads motif tables. A table is a header and a row of scores for each base:
+//
+//     >name and a description
+//     A [  2 -1 ]
+//     C [ -1  0 ]
+//     G [ -1  3 ]
+//     T [  0 -2 ]
+//
+// The rows may come in any order, and the brackets may be left out. Blank lines, and lines that
+// begin with #, are ignored.
+import ./dna { Base }
+import ./motif { Column, Motif }
+import ./syntax { SyntaxError }
+
+// A table whose rows are still being read. A row is empty until it has been.
+type Draft { name: Text, line_number: Int, rows: List<List<Int>> = [[], [], [], []] }
+
+pub fn parse(text: Str) -> List<Motif> {
+  var drafts = List<Draft>(), names = Set<Text>()
+  for index, untrimmed in text.trim_prefix("\u{feff}").lines() {
+    line = untrimmed.trim()
+    line_number = index + 1
+    if line.is_empty() or line.starts_with("#") { continue }
+
+    if line.strip_prefix(">") is some(header) {
+      name = syntax.record_name(header, line_number)
+      if names.has(name) {
+        fail SyntaxError { line_number, message: "there's already a motif named {name}" }
+      }
+
+      names.add(name)
+      drafts.push(Draft { name, line_number })
+    } else {
+      edit draft = drafts.last()
+        else fail SyntaxError { line_number, message: "expected a header, such as >name" }
+      draft.add_row(line, line_number)
+    }
+  }
+
+  drafts.map(draft => draft.finish())
+}
+
+fn Draft.add_row(edit self, line: Str, line_number: Int) {
+  base = dna.base_of(line[0])
+    else fail SyntaxError { line_number, message: "a row has to begin with A, C, G or T" }
+  if not @rows[Int(base)].is_empty() {
+    fail SyntaxError { line_number, message: "{@name} already has a row for {Char(base.symbol)}" }
+  }
+
+  scores = parse_scores(line[1..].trim(), line_number)
+  if @rows.any(row => not row.is_empty() and row.size != scores.size) {
+    fail SyntaxError { line_number, message: "the rows of {@name} have different lengths" }
+  }
+
+  @rows[Int(base)] = scores
+}
+
+fn parse_scores(row: Str, line_number: Int) -> List<Int> {
+  numbers = row.strip_prefix("[")?.strip_suffix("]") else row
+  if numbers.is_blank() {
+    fail SyntaxError { line_number, message: "the row has no scores" }
+  }
+
+  numbers.words().map(word => {
+    word.to_int()
+      else fail SyntaxError { line_number, message: "{word} isn't a whole number of up to 64 bits" }
+  })
+}
+
+fn Draft.finish(self) -> Motif {
+  line_number = @line_number
+  if Base.all.first_where(base => @rows[Int(base)].is_empty()) is some(missing) {
+    fail SyntaxError { line_number, message: "{@name} has no row for {Char(missing.symbol)}" }
+  }
+
+  columns: List<Column> = List.filled_by(@rows[0].size, at => {
+    [@rows[0][at], @rows[1][at], @rows[2][at], @rows[3][at]]
+  })
+
+  if not totals_fit(columns) {
+    fail SyntaxError { line_number, message: "the total scores of {@name} don't fit in 64 bits" }
+  }
+
+  Motif { name: @name, columns }
+}
+
+// Whether a word's scores can be added up in any order without overflow.
+fn totals_fit(columns: [Column]) -> Bool {
+  var highest = i128(0), lowest = i128(0)
+  for column in columns {
+    highest += max(max(max(column[0], column[1]), max(column[2], column[3])), 0)
+    lowest += min(min(min(column[0], column[1]), min(column[2], column[3])), 0)
+  }
+
+  Int.min_value() <= lowest and highest <= Int.max_value()
+}

@@ -1,0 +1,46 @@
+test "tables are read with or without brackets, and with their rows in any order" {
+  text = """
+    # Two motifs.
+    >first and its description
+    A [  2 -1 ]
+    C [-1 0]
+    G [ -1 +3 ]
+    T [  0 -2 ]
+
+    >second
+    t\t4
+    g 3
+    c 2
+    a 1
+    """
+  expected = [
+    Motif { name: "first", columns: [[2, -1, -1, 0], [-1, 0, 3, -2]] },
+    Motif { name: "second", columns: [[1, 2, 3, 4]] },
+  ]
+  expect parse(each(text, "\u{feff}" + text.replace("\n", "\r\n"))) == expected
+}
+
+fn complaint(text: Str) -> Text {
+  _ = parse(text) catch e { return "{e.line_number}: {e.message}" }
+  "accepted"
+}
+
+test "a damaged table is refused, with its line" {
+  expect complaint("A 1") == "1: expected a header, such as >name"
+  expect complaint(">m\nN 1") == "2: a row has to begin with A, C, G or T"
+  expect complaint(">m\nA 1\na 2") == "3: m already has a row for A"
+  expect complaint(">m\nA 1\nC 1 2") == "3: the rows of m have different lengths"
+  expect complaint(">m\nA [ ]") == "2: the row has no scores"
+  expect complaint(">m\nA 1.5") == "2: 1.5 isn't a whole number of up to 64 bits"
+  expect complaint(">m\nA [ 1 2") == "2: [ isn't a whole number of up to 64 bits"
+  expect complaint("\n>m\nA 1\nC 1\nT 1") == "2: m has no row for G"
+  expect complaint(">m\nA 1\nC 1\nG 1\nT 1\n>m") == "6: there's already a motif named m"
+}
+
+fn with_row_for_a(scores: Str) -> Text { ">m\nA {scores}\nC 0 0\nG 0 0\nT 0 0" }
+
+test "totals may use all of 64 bits, and no more" {
+  expect complaint(with_row_for_a("{Int.max_value()} {Int.min_value()}")) == "accepted"
+  expect complaint(with_row_for_a(each("{Int.max_value()} 1", "-1 {Int.min_value()}")))
+    == "1: the total scores of m don't fit in 64 bits"
+}
