@@ -1,0 +1,37 @@
+fn chance(text: Str) -> Chance { Chance.read(text) else panic("not a chance") }
+
+test "a chance is read exactly, however it's written" {
+  expect chance(each("0.0001", ".00010", "1e-4", "10E-5", "0.000001e+2", "3/30000")).exact()
+    == "1/10000"
+  expect chance(each("0", "0.", "0/7", "0e5")).exact() == "0/1"
+  expect chance(each("1", "1.0", "7/7")).exact() == "1/1"
+}
+
+test "anything else is refused" {
+  expect Chance.read(each("", ".", "e-4", "1e", "5%", " 0.1", "0.1.2", "nan", "0x1")) is none
+  expect Chance.read(each("-0.1", "1.00000000000000000001", "1e1", "3/2", "1/0", "0/0")) is none
+  expect Chance.read(each("0.5/2", "1/2/3", "1/", "1e-10000")) is none
+}
+
+test "chances that a float can't tell apart are compared exactly" {
+  expect chance("1/3").is_at_most(chance("2/6"))
+  expect chance("1/3").is_at_most(chance("0.33333333333333333333333334"))
+  expect not chance("1/3").is_at_most(chance("0.33333333333333333333333333"))
+}
+
+test "a chance is rounded to four digits" {
+  expect chance("0").rounded() == "0.000e+00"
+  expect chance("1").rounded() == "1.000e+00"
+  expect chance("3/64").rounded() == "4.688e-02"
+  expect chance("0.123449999").rounded() == "1.234e-01"
+  expect chance("0.99994").rounded() == "9.999e-01"
+  expect chance("0.99995").rounded() == "1.000e+00"
+  expect chance("1e-9999").rounded() == "1.000e-9999"
+}
+
+test "rounding stays within half of the last digit" (numerator: u32, rest: u64) {
+  denominator = i128(numerator) + rest + 1
+  exact = F64(numerator) / F64(denominator)
+  rounded = chance("{numerator}/{denominator}").rounded().to_float() else panic("not a number")
+  expect (rounded - exact).abs() <= exact * 0.0005
+}
