@@ -7,6 +7,9 @@ pub table Base | symbol: u8 | complement: Base {
   t            | 'T'        | :a
 }
 
+// One place in a sequence. It's none if the letter there is unknown, as N is.
+pub type Letter = Base?
+
 // Returns the base that this byte spells, in either case.
 pub table base_of(byte: u8) -> Base? {
   'A' or 'a' => :a
