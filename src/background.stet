@@ -1,0 +1,36 @@
+// The background model, in which each letter of a word is drawn by itself, with its frequency in
+// the sequences.
+import big { Nat }
+import ./chance { Chance }
+import ./distribution { Weights }
+import ./dna { Base, Letter }
+
+// How often each letter occurs on the strand that's written in the files.
+pub data Census { bases: [Size; 4] = [0; 4], unknown: Size = 0 }
+
+pub fn Census.add(edit self, letters: [Letter]) {
+  for letter in letters {
+    if letter is some(base) { @bases[Int(base)] += 1 } else { @unknown += 1 }
+  }
+}
+
+// Both strands are counted, and each base pair has one base on each. So A is as likely as T, and C
+// as G, and a score has the same chance on either strand.
+pub data Background { at_pairs: u64, gc_pairs: u64 } where at_pairs > 0 or gc_pairs > 0
+
+// Returns none if there's no known letter to measure.
+pub fn Background.of(census: Census) -> Background? {
+  at_pairs = u64(census.bases[Int(Base.a)] + census.bases[Int(Base.t)])
+  gc_pairs = u64(census.bases[Int(Base.c)] + census.bases[Int(Base.g)])
+  if at_pairs == 0 and gc_pairs == 0 { return none }
+  Background { at_pairs, gc_pairs }
+}
+
+pub fn Background.weights(self) -> Weights { [@at_pairs, @gc_pairs, @gc_pairs, @at_pairs] }
+
+pub fn Background.frequency(self, base: Base) -> Chance {
+  Chance {
+    numerator: Nat.from_u64(@weights()[Int(base)]),
+    denominator: Nat.from_u64(@weights().sum()),
+  }
+}
