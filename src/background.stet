@@ -18,6 +18,8 @@ pub fn Census.add(edit self, letters: [Letter]) {
 // as G, and a score has the same chance on either strand.
 pub data Background { at_pairs: u64, gc_pairs: u64 } where at_pairs > 0 or gc_pairs > 0
 
+pub fn Background.uniform() -> Background { Background { at_pairs: 1, gc_pairs: 1 } }
+
 // Returns none if there's no known letter to measure.
 pub fn Background.of(census: Census) -> Background? {
   at_pairs = u64(census.bases[Int(Base.a)] + census.bases[Int(Base.t)])

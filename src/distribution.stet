@@ -5,6 +5,7 @@
 // weights of 1, a score's weight is its number of words. With letter counts, it's the numerator of
 // the score's chance.
 import big { Nat }
+import ./chance { Chance }
 import ./dna { Base }
 import ./motif { Column }
 
@@ -29,6 +30,25 @@ pub fn Distribution.of(columns: [Column], weights: Weights) -> Distribution {
   }
 
   Distribution { levels, total: tail }
+}
+
+// The distribution in which each weight is a number of words.
+pub fn Distribution.of_word_counts(columns: [Column]) -> Distribution {
+  Distribution.of(columns, [1, 1, 1, 1])
+}
+
+// The chance of drawing one of some words, which weigh this much together.
+pub fn Distribution.chance(self, weight: Nat) -> Chance {
+  require not @total.is_zero()
+
+  Chance { numerator: weight, denominator: @total }
+}
+
+// The level of a score that some word has.
+pub fn Distribution.level_of(self, score: Int) -> read Level {
+  at = @levels.partition_point(level => level.score > score)
+  if at == @levels.size or @levels[at].score != score { panic("the score isn't attainable") }
+  @levels[at]
 }
 
 fn tally_words(columns: [Column], weights: Weights) -> List<Tally> {

@@ -5,6 +5,8 @@ import io
 import printf
 import ./background { Background, Census }
 import ./fasta { Sequence }
+import ./motif { Motif }
+import ./motif_file
 import ./syntax { SyntaxError }
 
 pub data InputError { message: Text }
@@ -13,6 +15,15 @@ pub data SequenceFile { name: Text, sequences: List<Sequence> }
 
 // All of a run's sequences, and what was measured from them together.
 pub data Sample { files: List<SequenceFile>, census: Census, background: Background }
+
+pub fn read_motifs(file: cli.File) -> List<Motif> {
+  name = printf.replace_control_chars(file.text())
+  text = io.reader(file.path()).read_all().into_text()
+    else fail InputError { message: "{name}: the file isn't UTF-8 text" }
+  motifs = motif_file.parse(text) catch e { fail located(name, e) }
+  if motifs.is_empty() { fail InputError { message: "{name}: there are no motifs" } }
+  motifs
+}
 
 pub fn read_sample(named: [cli.FileOrDash]) -> Sample {
   files = named.map(file => read_sequences(file))

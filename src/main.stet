@@ -1,12 +1,14 @@
 import cli
 import io
 import system
+import ./background { Background }
 import ./inputs { InputError }
 import ./report
 
 // Sets exact significance cutoffs for DNA motifs, and scans FASTA files with them.
 type Command =
   | background(fasta: FastaFiles)  // print the letter frequencies of the sequences
+  | scores(motifs: cli.File, fasta: List<cli.FileOrDash>)  // print each score's words and chance
 
 type FastaFiles = List<cli.FileOrDash> where it.size > 0
 
@@ -16,6 +18,16 @@ Command is cli.Cli
 fn run(command: Command) {
   match command {
     :background(fasta) => report.print_background(inputs.read_sample(fasta))
+    :scores(motif_file, fasta) => {
+      motifs = inputs.read_motifs(motif_file)
+      background = if fasta.is_empty() {
+        Background.uniform()
+      } else {
+        inputs.read_sample(fasta).background
+      }
+
+      report.print_scores(motifs, background)
+    }
   }
 }
 

@@ -1,5 +1,5 @@
 // These tests run the real main on a simulated machine.
-import server/scenarios { CommandResult, run_command }
+import server/scenarios { CommandResult, run_command, write_file }
 
 // 13 letters are A or T, and 3 are C or G. So A and T have a chance of 13/32, and C and G of 3/32.
 const sequences = """
@@ -10,8 +10,17 @@ const sequences = """
   AATTTAT
   """
 
+// TA scores 4. TG and CA tie with 3, CG scores 2, and no word scores 1.
+const motifs = """
+  >ya
+  A [ -2  2 ]
+  C [  1 -2 ]
+  G [ -2  1 ]
+  T [  2 -2 ]
+  """
+
 fn with_tool(scene: fn()) {
-  scenarios.run(main, autostart: false, files: [("s.fa", sequences)], scene)
+  scenarios.run(main, autostart: false, files: [("s.fa", sequences), ("m.txt", motifs)], scene)
 }
 
 // The output that has these rows, with tabs in place of their spaces.
@@ -53,5 +62,39 @@ test "sequences that can't be used are refused" with scenarios {
     expect run_command("background -", input: ">s\nNNN")
       == refusal("the sequences have no A, C, G or T to measure")
     expect run_command("background").exit_code == 2
+  })
+}
+
+test "each attainable score is listed with its words and its chance" with scenarios {
+  expected = """
+    motif score words words_reaching chance exact_chance tail exact_tail
+    ya 4 1 1 1.650e-01 169/1024 1.650e-01 169/1024
+    ya 3 2 3 7.617e-02 39/512 2.412e-01 247/1024
+    ya 2 1 4 8.789e-03 9/1024 2.500e-01 1/4
+    ya 0 4 8 4.063e-01 13/32 6.563e-01 21/32
+    ya -1 4 12 9.375e-02 3/32 7.500e-01 3/4
+    ya -4 4 16 2.500e-01 1/4 1.000e+00 1/1
+    """
+  with_tool(() => {
+    expect run_command("scores m.txt s.fa") == CommandResult { stdout: tabbed(expected) }
+  })
+}
+
+test "without sequences, every letter is as likely as any other" with scenarios {
+  with_tool(() => {
+    expect run_command("scores m.txt").stdout
+      .contains(tabbed("ya 3 2 3 1.250e-01 1/8 1.875e-01 3/16"))
+  })
+}
+
+test "motifs that can't be used are refused" with scenarios {
+  with_tool(() => {
+    expect run_command("scores x.txt") == refusal("x.txt: no such file or folder")
+    write_file("x.txt", "# nothing yet")
+    expect run_command("scores x.txt") == refusal("x.txt: there are no motifs")
+    write_file("x.txt", [0xff])
+    expect run_command("scores x.txt") == refusal("x.txt: the file isn't UTF-8 text")
+    write_file("x.txt", motifs + "\n>next\nA 1")
+    expect run_command("scores x.txt") == refusal("x.txt:6: next has no row for C")
   })
 }

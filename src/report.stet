@@ -1,7 +1,10 @@
 // Prints each command's table, with tabs between its columns.
+import ./background { Background }
 import ./chance { Chance }
+import ./distribution { Distribution }
 import ./dna { Base }
 import ./inputs { Sample }
+import ./motif { Motif }
 
 pub fn print_background(sample: Sample) {
   Console.print("letter\tcount\tfrequency\texact_frequency")
@@ -11,6 +14,20 @@ pub fn print_background(sample: Sample) {
   }
 
   Console.print("unknown\t{sample.census.unknown}\tNA\tNA")
+}
+
+pub fn print_scores(motifs: [Motif], background: Background) {
+  Console.print("motif\tscore\twords\twords_reaching\tchance\texact_chance\ttail\texact_tail")
+  for motif in motifs {
+    counts = Distribution.of_word_counts(motif.columns)
+    chances = Distribution.of(motif.columns, background.weights())
+    for level in chances.levels {
+      words = counts.level_of(level.score)
+      chance = chance_cells(chances.chance(level.weight))
+      tail = chance_cells(chances.chance(level.tail))
+      Console.print("{motif.name}\t{level.score}\t{words.weight}\t{words.tail}\t{chance}\t{tail}")
+    }
+  }
 }
 
 // A chance takes two columns: one to read or sort by, and one that's exact.
