@@ -2,6 +2,7 @@ import cli
 import io
 import system
 import ./background { Background }
+import ./chance { Chance }
 import ./inputs { InputError }
 import ./report
 
@@ -9,10 +10,16 @@ import ./report
 type Command =
   | background(fasta: FastaFiles)  // print the letter frequencies of the sequences
   | scores(motifs: cli.File, fasta: List<cli.FileOrDash>)  // print each score's words and chance
+  | cutoffs(motifs: cli.File, fasta: FastaFiles, Limit)  // print each motif's cutoff
 
 type FastaFiles = List<cli.FileOrDash> where it.size > 0
 
+data Limit {
+  rate: Chance,  // the tolerable chance of a match in one window on one strand, such as 1e-4
+}
+
 Command is cli.Cli
+Limit is cli.Cli { rate as "-r --rate RATE" }
 
 // Every input is read before anything is printed, so a damaged file never leaves half a table.
 fn run(command: Command) {
@@ -27,6 +34,10 @@ fn run(command: Command) {
       }
 
       report.print_scores(motifs, background)
+    }
+    :cutoffs(motif_file, fasta, limit) => {
+      motifs = inputs.read_motifs(motif_file)
+      report.print_cutoffs(motifs, inputs.read_sample(fasta).background, limit.rate)
     }
   }
 }

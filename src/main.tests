@@ -98,3 +98,28 @@ test "motifs that can't be used are refused" with scenarios {
     expect run_command("scores x.txt") == refusal("x.txt:6: next has no row for C")
   })
 }
+
+const cutoffs_header = "motif cutoff words_reaching tail exact_tail"
+
+test "the cutoff follows the measured background" with scenarios {
+  with_tool(() => {
+    expect run_command("cutoffs m.txt s.fa --rate 0.245")
+      == CommandResult { stdout: tabbed("{cutoffs_header}\nya 3 3 2.412e-01 247/1024") }
+  })
+}
+
+test "the command says when no score meets the rate" with scenarios {
+  with_tool(() => {
+    expect run_command("cutoffs m.txt s.fa --rate 0.1") == CommandResult {
+      stdout: tabbed("{cutoffs_header}\nya none NA NA NA"),
+      stderr: "ya: no score meets the rate: the highest, 4, has tail chance 1.650e-01\n",
+    }
+  })
+}
+
+test "a missing or impossible rate is refused" with scenarios {
+  with_tool(() => {
+    outcome = run_command("cutoffs m.txt s.fa {each("", "--rate 2", "--rate -0.1", "--rate low")}")
+    expect outcome.exit_code == 2 and outcome.stdout == "" and outcome.stderr.contains("--rate")
+  })
+}

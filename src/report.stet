@@ -1,6 +1,8 @@
 // Prints each command's table, with tabs between its columns.
+import io
 import ./background { Background }
 import ./chance { Chance }
+import ./cutoff { Calibration }
 import ./distribution { Distribution }
 import ./dna { Base }
 import ./inputs { Sample }
@@ -28,6 +30,30 @@ pub fn print_scores(motifs: [Motif], background: Background) {
       Console.print("{motif.name}\t{level.score}\t{words.weight}\t{words.tail}\t{chance}\t{tail}")
     }
   }
+}
+
+pub fn print_cutoffs(motifs: [Motif], background: Background, rate: Chance) {
+  Console.print("motif\tcutoff\twords_reaching\ttail\texact_tail")
+  for motif in motifs {
+    calibration = cutoff.calibrate(motif, background, rate)
+    if calibration.cutoff is some(score) {
+      counts = Distribution.of_word_counts(motif.columns)
+      tail = chance_cells(calibration.tail_chance(score))
+      Console.print("{motif.name}\t{score}\t{counts.level_of(score).tail}\t{tail}")
+    } else {
+      Console.print("{motif.name}\tnone\tNA\tNA\tNA")
+      io.print_error("{motif.name}: {cutoff_summary(calibration)}")
+    }
+  }
+}
+
+fn cutoff_summary(calibration: Calibration) -> Text {
+  if calibration.cutoff is some(score) {
+    return "cutoff {score}, with tail chance {calibration.tail_chance(score).rounded()}"
+  }
+
+  best = calibration.chances.levels[0].score
+  "no score meets the rate: the highest, {best}, has tail chance {calibration.tail_chance(best).rounded()}"
 }
 
 // A chance takes two columns: one to read or sort by, and one that's exact.
