@@ -11,6 +11,7 @@ type Command =
   | background(fasta: FastaFiles)  // print the letter frequencies of the sequences
   | scores(motifs: cli.File, fasta: List<cli.FileOrDash>)  // print each score's words and chance
   | cutoffs(motifs: cli.File, fasta: FastaFiles, Limit)  // print each motif's cutoff
+  | scan(motifs: cli.File, fasta: FastaFiles, Limit)  // print the matches on both strands
 
 type FastaFiles = List<cli.FileOrDash> where it.size > 0
 
@@ -38,6 +39,10 @@ fn run(command: Command) {
     :cutoffs(motif_file, fasta, limit) => {
       motifs = inputs.read_motifs(motif_file)
       report.print_cutoffs(motifs, inputs.read_sample(fasta).background, limit.rate)
+    }
+    :scan(motif_file, fasta, limit) => {
+      motifs = inputs.read_motifs(motif_file)
+      report.print_matches(motifs, inputs.read_sample(fasta), limit.rate)
     }
   }
 }

@@ -123,3 +123,45 @@ test "a missing or impossible rate is refused" with scenarios {
     expect outcome.exit_code == 2 and outcome.stdout == "" and outcome.stderr.contains("--rate")
   })
 }
+
+const scan_header = "motif file sequence start end strand word score tail exact_tail"
+
+test "matches are printed with their tail chances, and windows are counted" with scenarios {
+  expected = """
+    {scan_header}
+    ya s.fa one 2 3 + TA 4 1.650e-01 169/1024
+    ya s.fa one 2 3 - TA 4 1.650e-01 169/1024
+    ya s.fa one 8 9 + TA 4 1.650e-01 169/1024
+    ya s.fa one 8 9 - TA 4 1.650e-01 169/1024
+    ya s.fa two 5 6 + TA 4 1.650e-01 169/1024
+    ya s.fa two 5 6 - TA 4 1.650e-01 169/1024
+    """
+  totals = """
+    ya: cutoff 3, with tail chance 2.412e-01
+    ya: matches 6, windows scored 13, windows skipped 2
+
+    """
+  with_tool(() => {
+    expect run_command("scan m.txt s.fa -r 0.245")
+      == CommandResult { stdout: tabbed(expected), stderr: totals }
+  })
+}
+
+test "a motif with no cutoff has no matches, and its windows are still counted" with scenarios {
+  totals = """
+    ya: no score meets the rate: the highest, 4, has tail chance 1.650e-01
+    ya: matches 0, windows scored 13, windows skipped 2
+
+    """
+  with_tool(() => {
+    expect run_command("scan m.txt s.fa -r 0.1")
+      == CommandResult { stdout: tabbed(scan_header), stderr: totals }
+  })
+}
+
+test "nothing is printed if the last file is damaged" with scenarios {
+  with_tool(() => {
+    expect run_command("scan m.txt s.fa - -r 1", input: ">s\nACGT\nAC?")
+      == refusal("-:3: column 3 isn't a sequence letter")
+  })
+}

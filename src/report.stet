@@ -7,6 +7,7 @@ import ./distribution { Distribution }
 import ./dna { Base }
 import ./inputs { Sample }
 import ./motif { Motif }
+import ./scan
 
 pub fn print_background(sample: Sample) {
   Console.print("letter\tcount\tfrequency\texact_frequency")
@@ -45,6 +46,43 @@ pub fn print_cutoffs(motifs: [Motif], background: Background, rate: Chance) {
       io.print_error("{motif.name}: {cutoff_summary(calibration)}")
     }
   }
+}
+
+// The totals for each motif go to standard error, so that the output is only the table.
+pub fn print_matches(motifs: [Motif], sample: Sample, rate: Chance) {
+  Console.print("motif\tfile\tsequence\tstart\tend\tstrand\tword\tscore\ttail\texact_tail")
+  for motif in motifs { print_motif_matches(motif, sample, rate) }
+}
+
+fn print_motif_matches(motif: Motif, sample: Sample, rate: Chance) {
+  calibration = cutoff.calibrate(motif, sample.background, rate)
+  width = motif.columns.size
+  var tails = Map<Int, Text>()  // Putting a fraction in its lowest terms is slow.
+  var match_count = 0, scored = 0, skipped = 0
+  for file in sample.files {
+    for sequence in file.sequences {
+      scan.each_block(motif.columns, calibration.cutoff, sequence.letters, findings => {
+        for found in findings.matches {
+          place = "{file.name}\t{sequence.name}\t{found.start + 1}\t{found.start + width}"
+          word = found.word(width, sequence.letters)
+          tail = tails.get_or_insert_by(
+            found.score,
+            () => chance_cells(calibration.tail_chance(found.score)),
+          )
+          Console.print("{motif.name}\t{place}\t{found.strand.sign}\t{word}\t{found.score}\t{tail}")
+        }
+
+        match_count += findings.matches.size
+        scored += findings.scored
+        skipped += findings.skipped
+      })
+    }
+  }
+
+  io.print_error("{motif.name}: {cutoff_summary(calibration)}")
+  io.print_error(
+    "{motif.name}: matches {match_count}, windows scored {scored}, windows skipped {skipped}"
+  )
 }
 
 fn cutoff_summary(calibration: Calibration) -> Text {

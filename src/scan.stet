@@ -15,12 +15,22 @@ pub data Findings { matches: List<Match> = [], scored: Size = 0, skipped: Size =
 
 data WindowScores { forward: Int, backward: Int }
 
-pub fn window_count(columns: [Column], letters: [Letter]) -> Size {
+fn window_count(columns: [Column], letters: [Letter]) -> Size {
   max(letters.size - columns.size + 1, 0)
 }
 
+const block_size = 1 << 16
+
+// Scans a whole sequence, a block of windows at a time, so that its matches needn't fit in memory.
+pub fn each_block(columns: [Column], cutoff: Int?, letters: [Letter], visit: fn(Findings)) {
+  windows = window_count(columns, letters)
+  for from in 0..windows by block_size {
+    visit(find_matches(columns, cutoff, letters, from, min(from + block_size, windows)))
+  }
+}
+
 // Scans the windows that start in `from..to`. With no cutoff, it only counts them.
-pub fn find_matches(
+fn find_matches(
   columns: [Column],
   cutoff: Int?,
   letters: [Letter],

@@ -33,3 +33,13 @@ test "a window with an unknown letter is skipped, however well the rest scores" 
 test "a sequence that's shorter than the motif has no windows" {
   expect scan_all(aac, -9, each("", "A", "AN")) == Findings {}
 }
+
+test "no window is lost or repeated where two blocks meet" {
+  windows = block_size + each(-1, 0, 1)
+  var starts = List<Int>()
+  each_block(aac, 2, letters_of("A".repeat(windows + 2)), findings => {
+    for found in findings.matches { starts.push(found.start) }
+  })
+
+  expect starts == List.filled_by(windows, start => start)
+}
