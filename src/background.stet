@@ -10,7 +10,7 @@ pub data Census { bases: [Size; 4] = [0; 4], unknown: Size = 0 }
 
 pub fn Census.add(edit self, letters: [Letter]) {
   for letter in letters {
-    if letter is some(base) { @bases[Int(base)] += 1 } else { @unknown += 1 }
+    if letter.base is some(base) { @bases[Int(base)] += 1 } else { @unknown += 1 }
   }
 }
 

@@ -7,20 +7,25 @@ pub table Base | symbol: u8 | complement: Base {
   t            | 'T'        | :a
 }
 
-// One place in a sequence. It's none if the letter there is unknown, as N is.
-pub type Letter = Base?
+// One place in a sequence. It takes one byte, where a `Base?` takes two.
+pub table Letter | base: Base? {
+  a              | :a
+  c              | :c
+  g              | :g
+  t              | :t
+  unknown        | none
+}
 
-// Returns the base that this byte spells, in either case.
-pub table base_of(byte: u8) -> Base? {
+pub table letter_of(byte: u8) -> Letter {
   'A' or 'a' => :a
   'C' or 'c' => :c
   'G' or 'g' => :g
   'T' or 't' => :t
-  else       => none
+  else       => :unknown
 }
 
 test "a base is read back from its symbol, in either case" {
   base = each(Base.all)
-  expect base_of(base.symbol) == base
-  expect base_of(base.symbol.lower_ascii()) == base
+  expect letter_of(base.symbol).base == base
+  expect letter_of(base.symbol.lower_ascii()).base == base
 }

@@ -23,7 +23,7 @@ pub fn Parser.add_line(edit self, line: [u8]) {
 pub fn Parser.finish(take self) -> List<Sequence> { take @sequences }
 
 // A table, since a branch on each byte's base would usually be mispredicted.
-const letter_of_byte: List<Letter> = List.filled_by(256, byte => dna.base_of(u8(byte)))
+const letter_of_byte: List<Letter> = List.filled_by(256, byte => dna.letter_of(u8(byte)))
 
 // Besides the alphabet, these are the usual marks for a gap and a stop.
 const letter_bytes = ascii_set_where(byte => byte.is_letter() or byte is '-' | '.' | '*')

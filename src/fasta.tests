@@ -14,7 +14,7 @@ test "a sequence's lines are joined, and may be in either case" {
 
 test "other letters and gaps are unknown, and keep their place" {
   unknown = each("N", "n", "R", "U", "x", "-", ".", "*")
-  expect parse(">s\nA{unknown}C") == [Sequence { name: "s", letters: [:a, none, :c] }]
+  expect parse(">s\nA{unknown}C") == [Sequence { name: "s", letters: [:a, :unknown, :c] }]
 }
 
 test "a damaged file is refused, with its line" {

@@ -41,7 +41,7 @@ pub fn parse(text: Str) -> List<Motif> {
 }
 
 fn Draft.add_row(edit self, line: Str, line_number: Int) {
-  base = dna.base_of(line[0])
+  base = dna.letter_of(line[0]).base
     else fail SyntaxError { line_number, message: "a row has to begin with A, C, G or T" }
   if not @rows[Int(base)].is_empty() {
     fail SyntaxError { line_number, message: "{@name} already has a row for {Char(base.symbol)}" }

@@ -67,8 +67,8 @@ fn score_window(columns: [Column], window: [Letter]) -> WindowScores? {
 
   var forward = 0, backward = 0
   for at, column in columns {
-    forward += column[Int(try window[at])]
-    backward += column[Int((try window[window.size - 1 - at]).complement)]
+    forward += column[Int(try window[at].base)]
+    backward += column[Int((try window[window.size - 1 - at].base).complement)]
   }
 
   WindowScores { forward, backward }
@@ -79,8 +79,8 @@ pub fn Match.word(self, width: Size, letters: [Letter]) -> Text {
   var word = ""
   for at in 0..width {
     letter = match @strand {
-      :forward => letters[@start + at]
-      :backward => letters[@start + width - 1 - at]?.complement
+      :forward => letters[@start + at].base
+      :backward => letters[@start + width - 1 - at].base?.complement
     }
 
     base = letter else panic("a match has no unknown letter")

@@ -4,7 +4,7 @@ const ya: List<Column> = [[-2, 1, -2, 2], [2, -2, 1, -2]]
 // Only AAC scores 3.
 const aac: List<Column> = [[1, 0, 0, 0], [1, 0, 0, 0], [0, 1, 0, 0]]
 
-fn letters_of(text: Str) -> List<Letter> { text.bytes.map(byte => dna.base_of(byte)) }
+fn letters_of(text: Str) -> List<Letter> { text.bytes.map(byte => dna.letter_of(byte)) }
 
 fn scan_all(columns: [Column], cutoff: Int?, text: Str) -> Findings {
   letters = letters_of(text)
