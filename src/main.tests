@@ -1,5 +1,6 @@
 // These tests run the real main on a simulated machine.
 import server/scenarios { CommandResult, run_command, write_file }
+import ./scan_model
 
 // 13 letters are A or T, and 3 are C or G. So A and T have a chance of 13/32, and C and G of 3/32.
 const sequences = """
@@ -163,5 +164,41 @@ test "nothing is printed if the last file is damaged" with scenarios {
   with_tool(() => {
     expect run_command("scan m.txt s.fa - -r 1", input: ">s\nACGT\nAC?")
       == refusal("-:3: column 3 isn't a sequence letter")
+  })
+}
+
+type SmallScore = Int where -2 <= it <= 2
+type SmallTable = List<[SmallScore; 4]> where 1 <= it.size <= 3
+type Spelling = Int where 0 <= it < 9
+type Sixteenths = Int where 0 <= it <= 16
+
+test "a scan agrees with a model that lists every word" (
+  small_table: SmallTable,
+  spellings: List<List<Spelling>>,
+  sixteenths: Sixteenths,
+) with scenarios {
+  columns: List<List<Int>> = small_table.map(column => column.map(score => Int(score)))
+  texts: List<Text> = spellings.map(
+    spelling => spelling.map(at => "ACGTacgtN"[at..at + 1]).join("")
+  )
+    + ["T"]  // There has to be a letter to measure.
+  var motif_text = ">m\n", fasta = ""
+  for row in 0..4 {
+    motif_text.add("{"ACGT"[row..row + 1]} {columns.map(column => "{column[row]}").join(" ")}\n")
+  }
+
+  for number, text in texts { fasta.add(">s{number}\n{text}\n") }
+
+  expected = scan_model.scan(columns, texts, sixteenths)
+  with_tool(() => {
+    write_file("m.txt", motif_text)
+    outcome = run_command("scan m.txt - --rate {sixteenths}/16", input: fasta)
+    expect outcome.exit_code == 0
+
+    // The model leaves out the rounded chance, which is the ninth column.
+    rows = outcome.stdout.lines()[1..].map(line => line.split('\t').list())
+    expect rows.map(cells => "{cells[..8].join(" ")} {cells[9]}") == expected.rows
+    expect outcome.stderr.starts_with(expected.verdict)
+    expect outcome.stderr.ends_with(expected.totals)
   })
 }
