@@ -1,0 +1,120 @@
+part of words
+
+// The list is complete, and has no word twice.
+pub proof fn each_word_is_listed_once(word: [Base]) {
+  claim all_words(word.size).count(listed => listed == word) == 1
+
+  if word.size > 0 {
+    stem = word[..word.size - 1]
+    each_word_is_listed_once(stem)
+    shorter = all_words(word.size - 1)
+    prove word == stem + [word[word.size - 1]]
+    count_followed_by(shorter, :a, stem, word[word.size - 1])
+    count_followed_by(shorter, :c, stem, word[word.size - 1])
+    count_followed_by(shorter, :g, stem, word[word.size - 1])
+    count_followed_by(shorter, :t, stem, word[word.size - 1])
+  }
+}
+
+proof fn count_followed_by(words: [List<Base>], base: Base, stem: [Base], last: Base) {
+  claim followed_by(words, base).count(listed => listed == stem + [last])
+    == if base == last { words.count(listed => listed == stem) } else { 0 }
+
+  if words.size > 0 {
+    final = words[words.size - 1]
+    count_followed_by(words[..words.size - 1], base, stem, last)
+    prove followed_by(words, base) == followed_by(words[..words.size - 1], base) + [final + [base]]
+    prove (final + [base] == stem + [last]) == (final == stem and base == last)
+  }
+}
+
+pub proof fn with_no_columns(columns: [Column], weights: Weights, score: Int) {
+  require columns.size == 0
+  claim is_attainable(columns, score) == (score == 0)
+  claim tail_weight(columns, weights, score) == if score <= 0 { 1 } else { 0 }
+}
+
+// The recurrence that lets the program add a column at a time.
+pub proof fn tail_with_column(columns: [Column], column: Column, weights: Weights, score: Int) {
+  claim tail_weight(columns + [column], weights, score)
+    == weights[0] * tail_weight(columns, weights, score - column[0])
+      + weights[1] * tail_weight(columns, weights, score - column[1])
+      + weights[2] * tail_weight(columns, weights, score - column[2])
+      + weights[3] * tail_weight(columns, weights, score - column[3])
+
+  shorter = all_words(columns.size)
+  reaching_with_base(shorter, columns, column, weights, :a, score)
+  reaching_with_base(shorter, columns, column, weights, :c, score)
+  reaching_with_base(shorter, columns, column, weights, :g, score)
+  reaching_with_base(shorter, columns, column, weights, :t, score)
+}
+
+proof fn reaching_with_base(
+  words: [List<Base>],
+  columns: [Column],
+  column: Column,
+  weights: Weights,
+  base: Base,
+  score: Int,
+) {
+  claim weight_reaching(followed_by(words, base), columns + [column], weights, score)
+    == weights[Int(base)] * weight_reaching(words, columns, weights, score - column[Int(base)])
+
+  if words.size > 0 {
+    final = words[words.size - 1]
+    reaching_with_base(words[..words.size - 1], columns, column, weights, base, score)
+    prove followed_by(words, base) == followed_by(words[..words.size - 1], base) + [final + [base]]
+    word_with_base(columns, column, weights, final, base)
+  }
+}
+
+proof fn word_with_base(
+  columns: [Column],
+  column: Column,
+  weights: Weights,
+  word: [Base],
+  base: Base,
+) {
+  claim score_of(columns + [column], word + [base]) == score_of(columns, word) + column[Int(base)]
+  claim weight_of(weights, word + [base]) == weight_of(weights, word) * weights[Int(base)]
+}
+
+pub proof fn attainable_with_column(columns: [Column], column: Column, score: Int) {
+  claim is_attainable(columns + [column], score)
+    == (is_attainable(columns, score - column[0])
+      or is_attainable(columns, score - column[1])
+      or is_attainable(columns, score - column[2])
+      or is_attainable(columns, score - column[3]))
+
+  shorter = all_words(columns.size)
+  attained_with_base(shorter, columns, column, :a, score)
+  attained_with_base(shorter, columns, column, :c, score)
+  attained_with_base(shorter, columns, column, :g, score)
+  attained_with_base(shorter, columns, column, :t, score)
+}
+
+proof fn attained_with_base(
+  words: [List<Base>],
+  columns: [Column],
+  column: Column,
+  base: Base,
+  score: Int,
+) {
+  claim (any word in followed_by(words, base) { score_of(columns + [column], word) == score })
+    == any word in words { score_of(columns, word) == score - column[Int(base)] }
+
+  prove every i in 0..words.size {
+    score_of(columns + [column], followed_by(words, base)[i])
+      == score_of(columns, words[i]) + column[Int(base)]
+  }
+}
+
+pub proof fn score_is_step_in_tail(columns: [Column], weights: Weights, score: Int) {
+  claim score_weight(columns, weights, score)
+    == tail_weight(columns, weights, score) - tail_weight(columns, weights, score + 1)
+}
+
+pub proof fn lowest_tail_is_total(columns: [Column], weights: Weights, score: Int) {
+  require every word in all_words(columns.size) { score_of(columns, word) >= score }
+  claim tail_weight(columns, weights, score) == total_weight(columns, weights)
+}
