@@ -9,6 +9,12 @@ import ./dna { Base, Letter }
 pub data Census { bases: [Size; 4] = [0; 4], unknown: Size = 0 }
 
 pub fn Census.add(edit self, letters: [Letter]) {
+  claim every base: Base {
+    @bases[Int(base)] == (old @bases)[Int(base)] + letters.count(letter => letter.base == base)
+  }
+
+  claim @unknown == old @unknown + letters.count(letter => letter.base is none)
+
   for letter in letters {
     if letter.base is some(base) { @bases[Int(base)] += 1 } else { @unknown += 1 }
   }
@@ -22,6 +28,14 @@ pub fn Background.uniform() -> Background { Background { at_pairs: 1, gc_pairs: 
 
 // Returns none if there's no known letter to measure.
 pub fn Background.of(census: Census) -> Background? {
+  claim (result is none) == every base: Base { census.bases[Int(base)] == 0 }
+  claim if result is some(background) {
+    every base: Base {
+      background.weights()[Int(base)]
+        == census.bases[Int(base)] + census.bases[Int(base.complement)]
+    }
+  }
+
   at_pairs = u64(census.bases[Int(Base.a)] + census.bases[Int(Base.t)])
   gc_pairs = u64(census.bases[Int(Base.c)] + census.bases[Int(Base.g)])
   if at_pairs == 0 and gc_pairs == 0 { return none }

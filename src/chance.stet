@@ -5,6 +5,10 @@ import big { Nat }
 pub data Chance { numerator: Nat, denominator: Nat } where not denominator.is_zero()
 
 pub fn Chance.is_at_most(self, limit: Chance) -> Bool {
+  claim result
+    == (@numerator.value() * limit.denominator.value()
+      <= limit.numerator.value() * @denominator.value())
+
   @numerator.mul(limit.denominator).compare(limit.numerator.mul(@denominator)) <= 0
 }
 

@@ -39,6 +39,14 @@ pub spec fn weight_of(weights: Weights, word: [Base]) -> Int {
   weight_of(weights, word[..word.size - 1]) * weights[Int(word[word.size - 1])]
 }
 
+// The word that the other strand has in the same window.
+pub spec fn reverse_complement(word: [Base]) -> [Base] {
+  claim result.size == word.size
+  claim every at in 0..word.size { result[at] == word[word.size - 1 - at].complement }
+
+  word.reversed().map(base => base.complement)
+}
+
 pub spec fn is_attainable(columns: [Column], score: Int) -> Bool {
   opaque
   any word in all_words(columns.size) { score_of(columns, word) == score }
@@ -64,6 +72,14 @@ spec fn weight_reaching(
   score: Int,
 ) -> Int {
   words.sum(word => if score_of(columns, word) >= score { weight_of(weights, word) } else { 0 })
+}
+
+// The weight of the words that have at least this score when they're read on the other strand.
+pub spec fn backward_tail_weight(columns: [Column], weights: Weights, score: Int) -> Int {
+  opaque
+  all_words(columns.size).sum(word => {
+    if score_of(columns, reverse_complement(word)) >= score { weight_of(weights, word) } else { 0 }
+  })
 }
 
 // The weight of all the words.

@@ -118,3 +118,102 @@ pub proof fn lowest_tail_is_total(columns: [Column], weights: Weights, score: In
   require every word in all_words(columns.size) { score_of(columns, word) >= score }
   claim tail_weight(columns, weights, score) == total_weight(columns, weights)
 }
+
+// If each base weighs what its complement does, a score has the same tail on both strands.
+pub proof fn strands_are_alike(columns: [Column], weights: Weights, score: Int) {
+  require weights[0] == weights[3], weights[1] == weights[2]
+  claim backward_tail_weight(columns, weights, score) == tail_weight(columns, weights, score)
+
+  // Pair each word with its reverse complement, and add up the pairs in two ways.
+  listed = all_words(columns.size)
+  prove every word in listed {
+    part_of_tail(columns, weights, score, reverse_complement(word))
+      == listed.sum(other => if other == reverse_complement(word) {
+        part_of_tail(columns, weights, score, other)
+      } else {
+        0
+      })
+  } by {
+    each_word_is_listed_once(reverse_complement(word))
+    sum_of_one_word(
+      listed,
+      reverse_complement(word),
+      other => part_of_tail(columns, weights, score, other),
+    )
+  }
+
+  prove every other in listed {
+    part_of_tail(columns, weights, score, other)
+      == listed.sum(word => if other == reverse_complement(word) {
+        part_of_tail(columns, weights, score, other)
+      } else {
+        0
+      })
+  } by {
+    each_word_is_listed_once(reverse_complement(other))
+    sum_of_one_partner(listed, other, part_of_tail(columns, weights, score, other))
+  }
+
+  sum_by_rows_or_columns(
+    listed,
+    listed,
+    (word, other) => if other == reverse_complement(word) {
+      part_of_tail(columns, weights, score, other)
+    } else {
+      0
+    },
+    word => part_of_tail(columns, weights, score, reverse_complement(word)),
+    other => part_of_tail(columns, weights, score, other),
+  )
+  prove every word in listed {
+    weight_of(weights, reverse_complement(word)) == weight_of(weights, word)
+  } by {
+    other_strand_weighs_the_same(weights, word)
+  }
+}
+
+spec fn part_of_tail(columns: [Column], weights: Weights, score: Int, word: [Base]) -> Int {
+  if score_of(columns, word) >= score { weight_of(weights, word) } else { 0 }
+}
+
+proof fn sum_of_one_word(words: [List<Base>], word: [Base], term: fn([Base]) -> Int) {
+  claim words.sum(other => if other == word { term(other) } else { 0 })
+    == words.count(other => other == word) * term(word)
+}
+
+proof fn sum_of_one_partner(words: [List<Base>], other: [Base], term: Int) {
+  claim words.sum(word => if other == reverse_complement(word) { term } else { 0 })
+    == words.count(word => word == reverse_complement(other)) * term
+
+  if words.size > 0 {
+    sum_of_one_partner(words[..words.size - 1], other, term)
+    other_strand_twice(other)
+    other_strand_twice(words[words.size - 1])
+  }
+}
+
+proof fn other_strand_twice(word: [Base]) {
+  claim reverse_complement(reverse_complement(word)) == word
+}
+
+proof fn other_strand_weighs_the_same(weights: Weights, word: [Base]) {
+  require weights[0] == weights[3], weights[1] == weights[2]
+  claim weight_of(weights, reverse_complement(word)) == weight_of(weights, word)
+
+  if word.size > 0 {
+    stem = word[..word.size - 1]
+    last = word[word.size - 1]
+    other_strand_weighs_the_same(weights, stem)
+    prove reverse_complement(word) == [last.complement] + reverse_complement(stem)
+    weight_with_first_base(weights, last.complement, reverse_complement(stem))
+  }
+}
+
+proof fn weight_with_first_base(weights: Weights, base: Base, word: [Base]) {
+  claim weight_of(weights, [base] + word) == weights[Int(base)] * weight_of(weights, word)
+
+  if word.size > 0 {
+    weight_with_first_base(weights, base, word[..word.size - 1])
+    prove ([base] + word)[..word.size] == [base] + word[..word.size - 1]
+  }
+}
