@@ -1,6 +1,7 @@
 // Finds a motif's matches in a sequence, on both strands.
-import ./dna { Letter }
+import ./dna { Base, Letter }
 import ./motif { Column }
+import ./words
 
 pub table Strand | sign: Str {
   forward        | "+"
@@ -14,6 +15,41 @@ pub data Match { start: Size, strand: Strand, score: Int }
 pub data Findings { matches: List<Match> = [], scored: Size = 0, skipped: Size = 0 }
 
 data WindowScores { forward: Int, backward: Int }
+
+spec fn has_unknown(window: [Letter]) -> Bool {
+  any letter in window { letter.base is none }
+}
+
+// The word in a window that has no unknown letter, as it's read on this strand.
+spec fn word_in(window: [Letter], strand: Strand) -> [Base] {
+  bases = window.map(letter => letter.base else Base.a)
+  match strand {
+    :forward => bases
+    :backward => words.reverse_complement(bases)
+  }
+}
+
+// The score that a window should be reported with, or none if it shouldn't be.
+spec fn match_score(
+  columns: [Column],
+  cutoff: Int?,
+  letters: [Letter],
+  start: Int,
+  strand: Strand,
+) -> Int? {
+  opaque
+  if start < 0 or start + columns.size > letters.size { return none }
+  window = letters[start..start + columns.size]
+  score = words.score_of(columns, word_in(window, strand))
+  if not has_unknown(window) and cutoff is some(lowest) and score >= lowest { score } else { none }
+}
+
+spec fn is_skipped(columns: [Column], letters: [Letter], start: Int) -> Bool {
+  0 <= start <= letters.size - columns.size and has_unknown(letters[start..start + columns.size])
+}
+
+// Matches are in order of their starts, with the forward strand first.
+spec fn Match.rank(self) -> Int { 2 * @start + Int(@strand) }
 
 fn window_count(columns: [Column], letters: [Letter]) -> Size {
   max(letters.size - columns.size + 1, 0)
@@ -39,8 +75,51 @@ fn find_matches(
 ) -> Findings {
   require from <= to <= window_count(columns, letters)
 
+  // The matches are the windows that reach the cutoff, each once for each strand on which it does.
+  claim every found in result.matches {
+    from <= found.start < to
+      and match_score(columns, cutoff, letters, found.start, found.strand) == found.score
+  }
+
+  claim every start in from..to {
+    every strand: Strand {
+      if match_score(columns, cutoff, letters, start, strand) is not none {
+        any found in result.matches { found.start == start and found.strand == strand }
+      }
+    }
+  }
+
+  claim every i in 0..result.matches.size {
+    every j in 0..i { result.matches[j].rank() < result.matches[i].rank() }
+  }
+
+  // Each window is either skipped or scored.
+  claim result.skipped == range_list(from, to).count(start => is_skipped(columns, letters, start))
+  claim result.scored + result.skipped == to - from
+
   var findings = Findings {}
   for start in from..to {
+    invariant every found in findings.matches {
+      from <= found.start < start
+        and match_score(columns, cutoff, letters, found.start, found.strand) == found.score
+    }
+
+    invariant every done in from..start {
+      every strand: Strand {
+        if match_score(columns, cutoff, letters, done, strand) is not none {
+          any found in findings.matches { found.start == done and found.strand == strand }
+        }
+      }
+    }
+
+    invariant every i in 0..findings.matches.size {
+      every j in 0..i { findings.matches[j].rank() < findings.matches[i].rank() }
+    }
+
+    invariant findings.skipped
+      == range_list(from, start).count(done => is_skipped(columns, letters, done))
+    invariant findings.scored + findings.skipped == start - from
+
     scores = score_window(columns, letters[start..start + columns.size]) else {
       findings.skipped += 1
       continue
@@ -65,8 +144,18 @@ fn is_significant(score: Int, cutoff: Int?) -> Bool { cutoff is some(lowest) and
 fn score_window(columns: [Column], window: [Letter]) -> WindowScores? {
   require window.size == columns.size
 
+  claim (result is none) == has_unknown(window)
+  claim if result is some(scores) {
+    scores.forward == words.score_of(columns, word_in(window, :forward))
+      and scores.backward == words.score_of(columns, word_in(window, :backward))
+  }
+
   var forward = 0, backward = 0
   for at, column in columns {
+    invariant not has_unknown(window[..at])
+    invariant forward == words.score_of(columns[..at], word_in(window, :forward)[..at])
+    invariant backward == words.score_of(columns[..at], word_in(window, :backward)[..at])
+
     forward += column[Int(try window[at].base)]
     backward += column[Int((try window[window.size - 1 - at].base).complement)]
   }
