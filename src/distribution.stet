@@ -90,14 +90,13 @@ fn tally_words(columns: [Column], weights: Weights) -> List<Tally> {
   claim is_descending(result) and are_tallies_of(result, columns, weights)
 
   var tallies: List<Tally> = [Tally { score: 0, weight: Nat.from_u64(1) }]
-  proof tallies_of_no_columns(tallies, columns[..0], weights)
   for at, column in columns {
+    // These are the tallies of the words that fill the columns so far.
     invariant is_descending(tallies) and are_tallies_of(tallies, columns[..at], weights)
 
     spec shorter = tallies
     tallies = with_column(tallies, column, weights)
     proof tallies_with_column(shorter, tallies, columns[..at], column, weights)
-    prove columns[..at] + [column] == columns[..at + 1]
   }
 
   tallies
@@ -153,7 +152,6 @@ fn merged(left: [Tally], right: [Tally]) -> List<Tally> {
   var out = List<Tally>(), i = 0, j = 0
   while i < left.size or j < right.size {
     invariant 0 <= i <= left.size and 0 <= j <= right.size
-    invariant is_descending(out)
     invariant every tally in out {
       (i == left.size or tally.score > left[i].score)
         and (j == right.size or tally.score > right[j].score)

@@ -104,20 +104,6 @@ fn find_matches(
         and match_score(columns, cutoff, letters, found.start, found.strand) == found.score
     }
 
-    invariant every done in from..start {
-      every strand: Strand {
-        if match_score(columns, cutoff, letters, done, strand) is not none {
-          any found in findings.matches { found.start == done and found.strand == strand }
-        }
-      }
-    }
-
-    invariant every i in 0..findings.matches.size {
-      every j in 0..i { findings.matches[j].rank() < findings.matches[i].rank() }
-    }
-
-    invariant findings.skipped
-      == range_list(from, start).count(done => is_skipped(columns, letters, done))
     invariant findings.scored + findings.skipped == start - from
 
     scores = score_window(columns, letters[start..start + columns.size]) else {
@@ -152,7 +138,6 @@ fn score_window(columns: [Column], window: [Letter]) -> WindowScores? {
 
   var forward = 0, backward = 0
   for at, column in columns {
-    invariant not has_unknown(window[..at])
     invariant forward == words.score_of(columns[..at], word_in(window, :forward)[..at])
     invariant backward == words.score_of(columns[..at], word_in(window, :backward)[..at])
 

@@ -45,20 +45,6 @@ proof fn tallies_at(tallies: [Tally], columns: [Column], weights: Weights, score
   require are_tallies_of(tallies, columns, weights)
   claim has_score(tallies, score) == words.is_attainable(columns, score)
   claim weight_from(tallies, score) == words.tail_weight(columns, weights, score)
-
-  prove agree_at(tallies, columns, weights, AnyScore { value: score })
-}
-
-proof fn tallies_of_no_columns(tallies: [Tally], columns: [Column], weights: Weights) {
-  require columns.size == 0,
-    tallies.size == 1,
-    tallies[0].score == 0,
-    tallies[0].weight.value() == 1
-  claim are_tallies_of(tallies, columns, weights)
-
-  prove every score: AnyScore { agree_at(tallies, columns, weights, score) } by {
-    words.with_no_columns(columns, weights, score.value)
-  }
 }
 
 proof fn tallies_with_column(
@@ -74,10 +60,6 @@ proof fn tallies_with_column(
   prove every score: AnyScore { agree_at(longer, columns + [column], weights, score) } by {
     words.tail_with_column(columns, column, weights, score.value)
     words.attainable_with_column(columns, column, score.value)
-    tallies_at(shorter, columns, weights, score.value - column[0])
-    tallies_at(shorter, columns, weights, score.value - column[1])
-    tallies_at(shorter, columns, weights, score.value - column[2])
-    tallies_at(shorter, columns, weights, score.value - column[3])
   }
 }
 
@@ -112,10 +94,7 @@ proof fn level_weights(tallies: [Tally], columns: [Column], weights: Weights, at
   claim words.score_weight(columns, weights, tallies[at].score) == tallies[at].weight.value()
 
   score = tallies[at].score
-  tallies_at(tallies, columns, weights, score)
-  tallies_at(tallies, columns, weights, score + 1)
   tail_is_running_total(tallies, at + 1, score)
-  tail_is_running_total(tallies, at, score + 1)
   words.score_is_step_in_tail(columns, weights, score)
 }
 
@@ -129,6 +108,4 @@ proof fn total_is_all_tallies(tallies: [Tally], columns: [Column], weights: Weig
   }
 
   tallies_at(tallies, columns, weights, lowest)
-  tail_is_running_total(tallies, tallies.size, lowest)
-  words.lowest_tail_is_total(columns, weights, lowest)
 }

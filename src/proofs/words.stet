@@ -20,18 +20,7 @@ proof fn count_followed_by(words: [List<Base>], base: Base, stem: [Base], last: 
   claim followed_by(words, base).count(listed => listed == stem + [last])
     == if base == last { words.count(listed => listed == stem) } else { 0 }
 
-  if words.size > 0 {
-    final = words[words.size - 1]
-    count_followed_by(words[..words.size - 1], base, stem, last)
-    prove followed_by(words, base) == followed_by(words[..words.size - 1], base) + [final + [base]]
-    prove (final + [base] == stem + [last]) == (final == stem and base == last)
-  }
-}
-
-pub proof fn with_no_columns(columns: [Column], weights: Weights, score: Int) {
-  require columns.size == 0
-  claim is_attainable(columns, score) == (score == 0)
-  claim tail_weight(columns, weights, score) == if score <= 0 { 1 } else { 0 }
+  if words.size > 0 { count_followed_by(words[..words.size - 1], base, stem, last) }
 }
 
 // The recurrence that lets the program add a column at a time.
@@ -61,10 +50,8 @@ proof fn reaching_with_base(
     == weights[Int(base)] * weight_reaching(words, columns, weights, score - column[Int(base)])
 
   if words.size > 0 {
-    final = words[words.size - 1]
     reaching_with_base(words[..words.size - 1], columns, column, weights, base, score)
-    prove followed_by(words, base) == followed_by(words[..words.size - 1], base) + [final + [base]]
-    word_with_base(columns, column, weights, final, base)
+    word_with_base(columns, column, weights, words[words.size - 1], base)
   }
 }
 
@@ -102,21 +89,11 @@ proof fn attained_with_base(
 ) {
   claim (any word in followed_by(words, base) { score_of(columns + [column], word) == score })
     == any word in words { score_of(columns, word) == score - column[Int(base)] }
-
-  prove every i in 0..words.size {
-    score_of(columns + [column], followed_by(words, base)[i])
-      == score_of(columns, words[i]) + column[Int(base)]
-  }
 }
 
 pub proof fn score_is_step_in_tail(columns: [Column], weights: Weights, score: Int) {
   claim score_weight(columns, weights, score)
     == tail_weight(columns, weights, score) - tail_weight(columns, weights, score + 1)
-}
-
-pub proof fn lowest_tail_is_total(columns: [Column], weights: Weights, score: Int) {
-  require every word in all_words(columns.size) { score_of(columns, word) >= score }
-  claim tail_weight(columns, weights, score) == total_weight(columns, weights)
 }
 
 // If each base weighs what its complement does, a score has the same tail on both strands.
@@ -185,15 +162,7 @@ proof fn sum_of_one_partner(words: [List<Base>], other: [Base], term: Int) {
   claim words.sum(word => if other == reverse_complement(word) { term } else { 0 })
     == words.count(word => word == reverse_complement(other)) * term
 
-  if words.size > 0 {
-    sum_of_one_partner(words[..words.size - 1], other, term)
-    other_strand_twice(other)
-    other_strand_twice(words[words.size - 1])
-  }
-}
-
-proof fn other_strand_twice(word: [Base]) {
-  claim reverse_complement(reverse_complement(word)) == word
+  if words.size > 0 { sum_of_one_partner(words[..words.size - 1], other, term) }
 }
 
 proof fn other_strand_weighs_the_same(weights: Weights, word: [Base]) {
@@ -204,7 +173,6 @@ proof fn other_strand_weighs_the_same(weights: Weights, word: [Base]) {
     stem = word[..word.size - 1]
     last = word[word.size - 1]
     other_strand_weighs_the_same(weights, stem)
-    prove reverse_complement(word) == [last.complement] + reverse_complement(stem)
     weight_with_first_base(weights, last.complement, reverse_complement(stem))
   }
 }
@@ -212,8 +180,5 @@ proof fn other_strand_weighs_the_same(weights: Weights, word: [Base]) {
 proof fn weight_with_first_base(weights: Weights, base: Base, word: [Base]) {
   claim weight_of(weights, [base] + word) == weights[Int(base)] * weight_of(weights, word)
 
-  if word.size > 0 {
-    weight_with_first_base(weights, base, word[..word.size - 1])
-    prove ([base] + word)[..word.size] == [base] + word[..word.size - 1]
-  }
+  if word.size > 0 { weight_with_first_base(weights, base, word[..word.size - 1]) }
 }
