@@ -40,7 +40,7 @@ pub Chance is Shown {
 }
 
 pub Chance is FromText {
-  misfit = "has to be a chance from 0 to 1, such as 0.0001, 1e-4 or 1/10000"
+  misfit = "has to be a chance from 0 to 1, such as 0.0001, 1/10000 or 1e-4 (up to e-9999)"
 
   fn read(text: Str) -> Chance? {
     (top, bottom) = text.cut('/')
