@@ -23,3 +23,20 @@
 5. A window with an unknown letter is never scored, and each window is counted either as scored or
    as skipped.
 6. A file that's damaged is refused before any result is printed.
+
+## Other rules that a user would notice
+
+- Lower-case letters are scanned and counted like capitals, so soft-masked repeats aren't skipped.
+- In a sequence, any other ASCII letter (U too), `-`, `.` and `*` are unknown. Whitespace is ignored,
+  and anything else, such as a digit, is an error.
+- A window never spans two sequences. It's counted once, though it's scored on both strands.
+- Overlapping matches are all reported. They're ordered by motif, file, sequence and start, with `+`
+  before `-`.
+- A name is the first word of its header. Two motifs can't share one, but two sequences can.
+- A table's rows may come in any order, with or without brackets. Lines that begin with `#` are ignored.
+- A file with no motifs or no sequences is an error, and so are sequences that have no known letter
+  among them all.
+- The background has no pseudocounts.
+- A table is refused if a sum of its scores could overflow 64 bits, and a rate if its exponent is
+  beyond 9999 either way.
+- A rounded chance has four significant digits, with a half rounded up. It decides nothing.

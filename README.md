@@ -1,3 +1,76 @@
 # motifcut
 
-Exact significance cutoffs for DNA motif tables, and a scanner that uses them.
+Counts how many DNA words reach each score under a motif table, sets an exact significance cutoff,
+and scans both strands of FASTA files with it. Every chance is an exact fraction, and the words are
+never listed.
+
+## Running it
+
+    stet build -o tmp/motifcut
+    cd examples
+    ../tmp/motifcut scan motifs.txt promoters.fa --rate 0.001
+
+That prints the matches, with tabs between the columns:
+
+    motif  file          sequence  start  end  strand  word    score  tail       exact_tail
+    tata   promoters.fa  gene1     6      11   +       TATAAA  23     1.414e-04  85766121/606355001344
+    tata   promoters.fa  gene2     4      9    +       TATATA  21     2.829e-04  85766121/303177500672
+    tata   promoters.fa  gene2     4      9    -       TATATA  21     2.829e-04  85766121/303177500672
+    tata   promoters.fa  gene2     15     20   -       TATAAA  23     1.414e-04  85766121/606355001344
+
+and, on standard error, each motif's cutoff and totals:
+
+    tata: cutoff 18, with tail chance 5.927e-04
+    tata: matches 4, windows scored 31, windows skipped 9
+    short: no score meets the rate: the highest, 4, has tail chance 7.384e-02
+    short: matches 0, windows scored 43, windows skipped 5
+
+`start` and `end` count from 1 on the forward strand, and include both ends. `word` is read on the
+match's own strand. `tail` is the chance that a random word scores at least as much.
+
+| Command | Prints |
+|-|-|
+| `background FASTA...` | each letter's count in the files, and its frequency on both strands together |
+| `scores MOTIFS [FASTA...]` | for each attainable score, how many words have it and reach it, and the chances of both. With no FASTA, all four letters are equally likely |
+| `cutoffs MOTIFS FASTA... --rate RATE` | each motif's cutoff, or `none` |
+| `scan MOTIFS FASTA... --rate RATE` | the matches |
+
+- **RATE** is the tolerable chance of a match in one window on one strand, as in `0.0001`, `1e-4` or
+  `1/10000`. The cutoff is the lowest attainable score whose tail chance is at most that.
+- **MOTIFS** is a file of tables like [examples/motifs.txt](examples/motifs.txt). Each has a `>name`
+  and a row of whole numbers for each of A, C, G and T. They're used as scores just as they stand, so
+  turn a table of counts into scores first.
+- **FASTA** may be a pipe, or `-` for standard input, which is how to read a compressed file. The
+  background is measured from all the files together.
+
+It exits with 0 when it has an answer, even one with no cutoff or no match, with 1 for a file that it
+can't use, and with 2 for a wrong command line.
+
+## Time and memory
+
+The sequences are kept in memory, at a byte for each letter. A scan of 3 billion letters with a motif
+of 15 positions took a minute and 2.9 GB. A cutoff's cost grows with the number of different total
+scores. With 15 positions and scores in the hundreds, it takes 7 ms. With 20 positions and scores in
+the tens of thousands, it takes 3 s and 500 MB, so don't scale a table more finely than you need.
+
+## What's proved, and what's tested
+
+These are proved for every table, background and rate. The claims are stated over a list of all words
+([src/words.stet](src/words.stet)), and apply whenever the program gives an answer.
+
+- The scores that it finds are exactly the attainable ones, and their word counts, chances and tail
+  chances are those that listing every word would give.
+- The cutoff is the lowest attainable score whose tail chance is at most the rate, and there's none
+  only if no score qualifies.
+- Under the background, the chance of reaching the cutoff is at most the rate on each strand.
+- In each block of windows that's scanned, the matches are exactly the windows with no unknown letter
+  that reach the cutoff, each once for each such strand, with its right score. So ties are treated
+  alike. The windows with an unknown letter are counted as skipped, and the rest as scored.
+- Letters are counted correctly, and a base's weight in the background is its count plus its
+  complement's.
+
+These are only tested: reading the files and the rate, which base is which one's complement, cutting a
+sequence into blocks, adding up totals across blocks, sequences and files, and all that's printed,
+including reduced and rounded fractions. The tests compare whole scans with a model that lists every
+word, and check a scan of 40 million letters against Python's integers. Overflow is checked at run
+time.

@@ -1,0 +1,4 @@
+>gene1
+GGCGCTATAAAAGGCNNNNCGCATGC
+>gene2
+ccgtatatagcgGCTTTATACGCC
