@@ -167,6 +167,95 @@ test "nothing is printed if the last file is damaged" with scenarios {
   })
 }
 
+// Neither the motifs nor the files are in alphabetical order. `ya` and `aac` can both score 4, with
+// different chances, and each file has a sequence that's named `one`. Together, the files give A
+// and T a chance of 9/26, and C and G of 2/13.
+fn with_several_inputs(scene: fn()) {
+  more_motifs = ">aac\nA 2 1 0\nC 0 0 1\nG 0 0 0\nT 0 0 0\n>flat\nA 5\nC 5\nG 5\nT 5\n"
+  with_tool(() => {
+    write_file("m.txt", "{motifs}\n{more_motifs}")
+    write_file("r.fa", ">one\nGTTNAAC\n>three\nCAGC\n")
+    scene()
+  })
+}
+
+test "each motif has its own scores, under the background of all the files" with scenarios {
+  expected = """
+    motif score words words_reaching chance exact_chance tail exact_tail
+    ya 4 1 1 1.198e-01 81/676 1.198e-01 81/676
+    ya 3 2 3 1.065e-01 18/169 2.263e-01 153/676
+    ya 2 1 4 2.367e-02 4/169 2.500e-01 1/4
+    ya 0 4 8 3.462e-01 9/26 5.962e-01 31/52
+    ya -1 4 12 1.538e-01 2/13 7.500e-01 3/4
+    ya -4 4 16 2.500e-01 1/4 1.000e+00 1/1
+    aac 4 1 1 1.843e-02 81/4394 1.843e-02 81/4394
+    aac 3 6 7 1.362e-01 1197/8788 1.546e-01 1359/8788
+    aac 2 12 19 2.263e-01 153/676 3.810e-01 837/2197
+    aac 1 18 37 2.573e-01 2261/8788 6.383e-01 5609/8788
+    aac 0 27 64 3.617e-01 3179/8788 1.000e+00 1/1
+    flat 5 4 4 1.000e+00 1/1 1.000e+00 1/1
+    """
+  with_several_inputs(() => {
+    expect run_command("scores m.txt s.fa r.fa") == CommandResult { stdout: tabbed(expected) }
+  })
+}
+
+test "each motif has its own cutoff, under the background of all the files" with scenarios {
+  expected = """
+    {cutoffs_header}
+    ya 4 1 1.198e-01 81/676
+    aac 3 7 1.546e-01 1359/8788
+    flat none NA NA NA
+    """
+  with_several_inputs(() => {
+    expect run_command("cutoffs m.txt s.fa r.fa -r 0.2") == CommandResult {
+      stdout: tabbed(expected),
+      stderr: "flat: no score meets the rate: the highest, 5, has tail chance 1.000e+00\n",
+    }
+  })
+}
+
+test "matches come by motif and then file, and each motif has its own tails and totals"
+    with scenarios {
+  expected = """
+    {scan_header}
+    ya s.fa one 2 3 + TA 4 1.198e-01 81/676
+    ya s.fa one 2 3 - TA 4 1.198e-01 81/676
+    ya s.fa one 8 9 + TA 4 1.198e-01 81/676
+    ya s.fa one 8 9 - TA 4 1.198e-01 81/676
+    ya s.fa two 5 6 + TA 4 1.198e-01 81/676
+    ya s.fa two 5 6 - TA 4 1.198e-01 81/676
+    aac s.fa one 3 5 + AGC 3 1.546e-01 1359/8788
+    aac s.fa two 1 3 + AAT 3 1.546e-01 1359/8788
+    aac s.fa two 2 4 - AAT 3 1.546e-01 1359/8788
+    aac s.fa two 3 5 - AAA 3 1.546e-01 1359/8788
+    aac r.fa one 1 3 - AAC 4 1.843e-02 81/4394
+    aac r.fa one 5 7 + AAC 4 1.843e-02 81/4394
+    aac r.fa three 2 4 + AGC 3 1.546e-01 1359/8788
+    """
+  totals = """
+    ya: cutoff 4, with tail chance 1.198e-01
+    ya: matches 6, windows scored 20, windows skipped 4
+    aac: cutoff 3, with tail chance 1.546e-01
+    aac: matches 7, windows scored 14, windows skipped 6
+    flat: no score meets the rate: the highest, 5, has tail chance 1.000e+00
+    flat: matches 0, windows scored 26, windows skipped 2
+
+    """
+  with_several_inputs(() => {
+    expect run_command("scan m.txt s.fa r.fa -r 0.2")
+      == CommandResult { stdout: tabbed(expected), stderr: totals }
+  })
+}
+
+test "a file of only unknown letters is scanned, if another has a known one" with scenarios {
+  with_tool(() => {
+    outcome = run_command("scan m.txt - s.fa -r 0.245", input: ">gap\nNNN")
+    expect outcome.exit_code == 0
+    expect outcome.stderr.ends_with("ya: matches 6, windows scored 13, windows skipped 4\n")
+  })
+}
+
 type SmallScore = Int where -2 <= it <= 2
 type SmallTable = List<[SmallScore; 4]> where 1 <= it.size <= 3
 type Spelling = Int where 0 <= it < 9
