@@ -1,6 +1,6 @@
 // These tests run the real main on a simulated machine.
 import server/scenarios { CommandResult, run_command, write_file }
-import ./scan_model
+import ./model
 
 // 13 letters are A or T, and 3 are C or G. So A and T have a chance of 13/32, and C and G of 3/32.
 const sequences = """
@@ -258,36 +258,62 @@ test "a file of only unknown letters is scanned, if another has a known one" wit
 
 type SmallScore = Int where -2 <= it <= 2
 type SmallTable = List<[SmallScore; 4]> where 1 <= it.size <= 3
+type SmallTables = List<SmallTable> where 1 <= it.size <= 3
 type Spelling = Int where 0 <= it < 9
+type SpelledFiles = List<List<List<Spelling>>> where 1 <= it.size <= 3
 type Sixteenths = Int where 0 <= it <= 16
 
-test "a scan agrees with a model that lists every word" (
-  small_table: SmallTable,
-  spellings: List<List<Spelling>>,
-  sixteenths: Sixteenths,
-) with scenarios {
-  columns: List<List<Int>> = small_table.map(column => column.map(score => Int(score)))
-  texts: List<Text> = spellings.map(
-    spelling => spelling.map(at => "ACGTacgtN"[at..at + 1]).join("")
-  )
-    + ["T"]  // There has to be a letter to measure.
-  var motif_text = ">m\n", fasta = ""
+// The names count down, so that sorting by them would show.
+fn tables_of(small_tables: SmallTables) -> List<model.Table> {
+  List.filled_by(small_tables.size, at => model.Table {
+    name: "m{9 - at}",
+    columns: small_tables[at].map(column => column.map(score => Int(score))),
+  })
+}
+
+// Each file has to have a sequence, and one of them a letter to measure.
+fn files_of(spelled: SpelledFiles) -> List<model.File> {
+  List.filled_by(spelled.size, at => {
+    texts = spelled[at].map(spelling => spelling.map(i => "ACGTacgtN"[i..i + 1]).join(""))
+    last: Text = if at == spelled.size - 1 { "T" } else { "" }
+    model.File { name: if at == 0 { "-" } else { "f{9 - at}.fa" }, sequences: texts + [last] }
+  })
+}
+
+fn table_text(motif: model.Table) -> Text {
+  var text = ">{motif.name}\n"
   for row in 0..4 {
-    motif_text.add("{"ACGT"[row..row + 1]} {columns.map(column => "{column[row]}").join(" ")}\n")
+    scores = motif.columns.map(column => "{column[row]}")
+    text.add("{"ACGT"[row..row + 1]} {scores.join(" ")}\n")
   }
 
-  for number, text in texts { fasta.add(">s{number}\n{text}\n") }
+  text
+}
 
-  expected = scan_model.scan(columns, texts, sixteenths)
+fn fasta_text(file: model.File) -> Text {
+  var text = ""
+  for number, sequence in file.sequences { text.add(">s{number}\n{sequence}\n") }
+  text
+}
+
+test "every command agrees with a model that lists every word" (
+  small_tables: SmallTables,
+  spelled: SpelledFiles,
+  sixteenths: Sixteenths,
+) with scenarios {
+  tables = tables_of(small_tables)
+  files = files_of(spelled)
+  names = files.map(file => file.name).join(" ")
+  input = fasta_text(files[0])
   with_tool(() => {
-    write_file("m.txt", motif_text)
-    outcome = run_command("scan m.txt - --rate {sixteenths}/16", input: fasta)
-    expect outcome.exit_code == 0
+    write_file("m.txt", tables.map(motif => table_text(motif)).join(""))
+    for at in 1..files.size { write_file(files[at].name, fasta_text(files[at])) }
 
-    // The model leaves out the rounded chance, which is the ninth column.
-    rows = outcome.stdout.lines()[1..].map(line => line.split('\t').list())
-    expect rows.map(cells => "{cells[..8].join(" ")} {cells[9]}") == expected.rows
-    expect outcome.stderr.starts_with(expected.verdict)
-    expect outcome.stderr.ends_with(expected.totals)
+    expect run_command("background {names}", input) == model.background(files)
+    expect run_command("scores m.txt {names}", input) == model.scores(tables, files)
+    expect run_command("cutoffs m.txt {names} --rate {sixteenths}/16", input)
+      == model.cutoffs(tables, files, sixteenths)
+    expect run_command("scan m.txt {names} --rate {sixteenths}/16", input)
+      == model.scan(tables, files, sixteenths)
   })
 }
