@@ -1,9 +1,10 @@
 #!/usr/bin/env python3
 """Pipes 40 million letters through the built program, with a motif whose chances need hundreds of
-bits, and checks its answers with Python's own integers."""
+bits, and checks with Python's own integers that it prints every match, and nothing else."""
 import collections
 import os
 import random
+import re
 import subprocess
 from fractions import Fraction
 
@@ -51,6 +52,37 @@ for score in sorted(by_score, reverse=True):
     tails[score] = Fraction(running, sum(weights.values()) ** WIDTH)
 cutoff = min(score for score, tail in tails.items() if tail <= Fraction(RATE))
 
+
+def likely_starts(strand_columns):
+    """The start of every window that might reach the cutoff. Scoring each window in turn would take
+    minutes. So this adds up all windows at once, one in each byte of a huge integer, by how far each
+    letter falls short of its column's best. That's in coarse units and rounded down, so it lets too
+    many windows through, and never too few."""
+    unit = 40
+    windows = len(sequence) - WIDTH + 1
+    encoded = sequence.encode()
+    totals = 0
+    for at, column in enumerate(strand_columns):
+        shortfalls = bytes((max(column.values()) - column[base]) // unit for base in "ACGT")
+        assert max(shortfalls) * WIDTH < 256
+        table = bytes.maketrans(b"ACGTN", shortfalls + b"\0")
+        totals += int.from_bytes(encoded[at : at + windows].translate(table), "little")
+
+    allowed = (score_of(best) - cutoff) // unit
+    marks = totals.to_bytes(windows, "little").translate(bytes(n <= allowed for n in range(256)))
+    return [found.start() for found in re.finditer(b"\1", marks)]
+
+
+backward_columns = [
+    {base: column[reverse_complement(base)] for base in "ACGT"} for column in reversed(columns)
+]
+expected = []
+for start in sorted({*likely_starts(columns), *likely_starts(backward_columns)}):
+    window = sequence[start : start + WIDTH]
+    for strand, word in ("+", window), ("-", reverse_complement(window)):
+        if "N" not in word and score_of(word) >= cutoff:
+            expected.append((start + 1, start + WIDTH, strand))
+
 run = subprocess.run(
     [os.environ["PROGRAM"], "scan", "motif.txt", "-", "--rate", RATE],
     input=f">chr\n{sequence}\n", capture_output=True, text=True, check=True,
@@ -61,6 +93,7 @@ for _, _, _, start, end, strand, word, score, _, exact_tail in rows:
     assert word == (window if strand == "+" else reverse_complement(window)), start
     assert int(score) == score_of(word) >= cutoff, start
     assert Fraction(exact_tail) == tails[int(score)], start
+assert [(int(row[3]), int(row[4]), row[5]) for row in rows] == expected
 assert planted <= {(int(row[3]), row[5]) for row in rows}
 
 skipped = 1000 + WIDTH - 1
