@@ -256,6 +256,21 @@ test "a file of only unknown letters is scanned, if another has a known one" wit
   })
 }
 
+test "a table whose totals use all of 64 bits gets an answer" with scenarios {
+  (most, least) = (Int.max_value(), Int.min_value())
+  expected = """
+    {scan_header}
+    edge - s 1 2 + CG {most} 2.500e-01 1/4
+    edge - s 1 2 - CG {most} 2.500e-01 1/4
+    edge - s 2 3 + GC {least} 1.000e+00 1/1
+    edge - s 2 3 - GC {least} 1.000e+00 1/1
+    """
+  with_tool(() => {
+    write_file("m.txt", ">edge\nA 0 0\nC {most - 1} -1\nG {least + 1} 1\nT 0 0")
+    expect run_command("scan m.txt - -r 1", input: ">s\nCGC").stdout == tabbed(expected)
+  })
+}
+
 type SmallScore = Int where -2 <= it <= 2
 type SmallTable = List<[SmallScore; 4]> where 1 <= it.size <= 3
 type SmallTables = List<SmallTable> where 1 <= it.size <= 3

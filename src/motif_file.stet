@@ -77,20 +77,9 @@ fn Draft.finish(self) -> Motif {
     [@rows[0][at], @rows[1][at], @rows[2][at], @rows[3][at]]
   })
 
-  if not totals_fit(columns) {
+  if not motif.totals_fit(columns) {
     fail SyntaxError { line_number, message: "the total scores of {@name} don't fit in 64 bits" }
   }
 
   Motif { name: @name, columns }
-}
-
-// Whether a word's scores can be added up in any order without overflow.
-fn totals_fit(columns: [Column]) -> Bool {
-  var highest = i128(0), lowest = i128(0)
-  for column in columns {
-    highest += max(max(max(column[0], column[1]), max(column[2], column[3])), 0)
-    lowest += min(min(min(column[0], column[1]), min(column[2], column[3])), 0)
-  }
-
-  Int.min_value() <= lowest and highest <= Int.max_value()
 }

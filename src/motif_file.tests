@@ -37,10 +37,33 @@ test "a damaged table is refused, with its line" {
   expect complaint(">m\nA 1\nC 1\nG 1\nT 1\n>m") == "6: there's already a motif named m"
 }
 
-fn with_row_for_a(scores: Str) -> Text { ">m\nA {scores}\nC 0 0\nG 0 0\nT 0 0" }
+// A table of two positions, whose other scores are 0.
+fn with_scores(first: Base, first_score: Int, second: Base, second_score: Int) -> Text {
+  var text = ">m\n"
+  for base in Base.all {
+    left = if base == first { first_score } else { 0 }
+    right = if base == second { second_score } else { 0 }
+    text.add("{Char(base.symbol)} {left} {right}\n")
+  }
 
-test "totals may use all of 64 bits, and no more" {
-  expect complaint(with_row_for_a("{Int.max_value()} {Int.min_value()}")) == "accepted"
-  expect complaint(with_row_for_a(each("{Int.max_value()} 1", "-1 {Int.min_value()}")))
+  text
+}
+
+test "totals may use all of 64 bits, and no more, whichever rows the scores are in" {
+  (first, second) = (each(Base.all), each(Base.all))
+  (most, least) = (Int.max_value(), Int.min_value())
+  for (left, right) in [(most, least), (most - 1, 1), (-1, least + 1)] {
+    expect complaint(with_scores(first, left, second, right)) == "accepted"
+  }
+
+  for (left, right) in [(most, 1), (-1, least)] {
+    expect complaint(with_scores(first, left, second, right))
+      == "1: the total scores of m don't fit in 64 bits"
+  }
+}
+
+test "a table is refused if only a part of a total overflows" {
+  row = each("{Int.max_value()} 1 -1", "1 -1 {Int.min_value()}")
+  expect complaint(">m\nA {row}\nC {row}\nG {row}\nT {row}")
     == "1: the total scores of m don't fit in 64 bits"
 }

@@ -31,6 +31,20 @@ pub spec fn score_of(columns: [Column], word: [Base]) -> Int {
   rest + columns[columns.size - 1][Int(word[word.size - 1])]
 }
 
+// The sum of just the positive scores of a word's bases, which no sum of some of them is above.
+pub spec fn gains_of(columns: [Column], word: [Base]) -> Int {
+  if columns.size == 0 or word.size == 0 { return 0 }
+  rest = gains_of(columns[..columns.size - 1], word[..word.size - 1])
+  rest + max(columns[columns.size - 1][Int(word[word.size - 1])], 0)
+}
+
+// The sum of just the negative ones, which no sum of some of them is below.
+pub spec fn losses_of(columns: [Column], word: [Base]) -> Int {
+  if columns.size == 0 or word.size == 0 { return 0 }
+  rest = losses_of(columns[..columns.size - 1], word[..word.size - 1])
+  rest + min(columns[columns.size - 1][Int(word[word.size - 1])], 0)
+}
+
 // The product of the weights of a word's bases.
 pub spec fn weight_of(weights: Weights, word: [Base]) -> Int {
   claim result >= 0
