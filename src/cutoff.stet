@@ -21,6 +21,11 @@ spec fn qualifies(score: Int, columns: [Column], weights: Weights, rate: Chance)
 pub fn calibrate(motif: Motif, background: Background, rate: Chance) -> Calibration {
   spec columns = motif.columns
   spec weights = background.weights()
+
+  // Every table that was accepted gets an answer.
+  claim never panics except ["deep recursion"]
+  claim terminates
+
   claim result.chances.describes(columns, weights)
 
   // The cutoff is the lowest score that qualifies, and it's none only if no score does.
@@ -38,6 +43,7 @@ pub fn calibrate(motif: Motif, background: Background, rate: Chance) -> Calibrat
   }
 
   chances = Distribution.of(motif.columns, background.weights())
+  proof words.total_is_positive(columns, weights)
   lowest: read Level? =
     chances.levels.last_where(level => chances.chance(level.tail).is_at_most(rate))
   cutoff = lowest?.score

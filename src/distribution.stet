@@ -42,6 +42,8 @@ pub spec fn Distribution.describes(self, columns: [Column], weights: Weights) ->
 }
 
 pub fn Distribution.of(columns: [Column], weights: Weights) -> Distribution {
+  proved require motif.is_summable(columns)
+  claim never panics except ["deep recursion"]
   claim result.describes(columns, weights)
 
   tallies = tally_words(columns, weights)
@@ -65,6 +67,7 @@ pub fn Distribution.of(columns: [Column], weights: Weights) -> Distribution {
 
 // The distribution in which each weight is a number of words.
 pub fn Distribution.of_word_counts(columns: [Column]) -> Distribution {
+  proved require motif.is_summable(columns)
   claim result.describes(columns, [1, 1, 1, 1])
 
   Distribution.of(columns, [1, 1, 1, 1])
@@ -87,6 +90,8 @@ pub fn Distribution.level_of(self, score: Int) -> read Level {
 }
 
 fn tally_words(columns: [Column], weights: Weights) -> List<Tally> {
+  proved require motif.is_summable(columns)
+  claim never panics except ["deep recursion"]
   claim is_descending(result) and are_tallies_of(result, columns, weights)
 
   var tallies: List<Tally> = [Tally { score: 0, weight: Nat.from_u64(1) }]
@@ -95,6 +100,7 @@ fn tally_words(columns: [Column], weights: Weights) -> List<Tally> {
     invariant is_descending(tallies) and are_tallies_of(tallies, columns[..at], weights)
 
     spec shorter = tallies
+    proof longer_scores_fit(tallies, columns, at, weights)
     tallies = with_column(tallies, column, weights)
     proof tallies_with_column(shorter, tallies, columns[..at], column, weights)
   }
@@ -104,7 +110,8 @@ fn tally_words(columns: [Column], weights: Weights) -> List<Tally> {
 
 // The tallies of the words that are one base longer.
 fn with_column(tallies: [Tally], column: Column, weights: Weights) -> List<Tally> {
-  proved require is_descending(tallies)
+  proved require is_descending(tallies) and every score in column { can_add(tallies, score) }
+  claim never panics except ["deep recursion"]
   claim is_descending(result) and extends(result, tallies, column, weights)
 
   a = with_base(tallies, column[Int(Base.a)], weights[Int(Base.a)])
@@ -116,6 +123,8 @@ fn with_column(tallies: [Tally], column: Column, weights: Weights) -> List<Tally
 
 // The tallies of the same words, each followed by a base that has this score and weight.
 fn with_base(tallies: [Tally], score: Int, weight: u64) -> List<Tally> {
+  proved require can_add(tallies, score)
+  claim never panics except ["deep recursion"]
   claim if is_descending(tallies) { is_descending(result) }
   claim every goal: AnyScore {
     weight_from(result, goal.value) == weight * weight_from(tallies, goal.value - score)

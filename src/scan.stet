@@ -59,6 +59,8 @@ const block_size = 1 << 16
 
 // Scans a whole sequence, a block of windows at a time, so that its matches needn't fit in memory.
 pub fn each_block(columns: [Column], cutoff: Int?, letters: [Letter], visit: fn(Findings)) {
+  proved require motif.is_summable(columns)
+
   windows = window_count(columns, letters)
   for from in 0..windows by block_size {
     visit(find_matches(columns, cutoff, letters, from, min(from + block_size, windows)))
@@ -74,6 +76,10 @@ fn find_matches(
   to: Size,
 ) -> Findings {
   require from <= to <= window_count(columns, letters)
+  proved require motif.is_summable(columns)
+
+  claim never panics
+  claim terminates
 
   // The matches are the windows that reach the cutoff, each once for each strand on which it does.
   claim every found in result.matches {
@@ -129,7 +135,9 @@ fn is_significant(score: Int, cutoff: Int?) -> Bool { cutoff is some(lowest) and
 // Returns none if the window has an unknown letter.
 fn score_window(columns: [Column], window: [Letter]) -> WindowScores? {
   require window.size == columns.size
+  proved require motif.is_summable(columns)
 
+  claim never panics
   claim (result is none) == has_unknown(window)
   claim if result is some(scores) {
     scores.forward == words.score_of(columns, word_in(window, :forward))
@@ -141,6 +149,8 @@ fn score_window(columns: [Column], window: [Letter]) -> WindowScores? {
     invariant forward == words.score_of(columns[..at], word_in(window, :forward)[..at])
     invariant backward == words.score_of(columns[..at], word_in(window, :backward)[..at])
 
+    proof motif.partial_score_fits(columns, at + 1, word_in(window, :forward)[..at + 1])
+    proof motif.partial_score_fits(columns, at + 1, word_in(window, :backward)[..at + 1])
     forward += column[Int(try window[at].base)]
     backward += column[Int((try window[window.size - 1 - at].base).complement)]
   }

@@ -10,6 +10,10 @@ spec fn has_score(tallies: [Tally], score: Int) -> Bool {
   any tally in tallies { tally.score == score }
 }
 
+spec fn can_add(tallies: [Tally], score: Int) -> Bool {
+  every tally in tallies { Int.min_value() <= tally.score + score <= Int.max_value() }
+}
+
 spec fn weight_from(tallies: [Tally], score: Int) -> Int {
   tallies.sum(tally => if tally.score >= score { tally.weight.value() } else { 0 })
 }
@@ -60,6 +64,21 @@ proof fn tallies_with_column(
   prove every score: AnyScore { agree_at(longer, columns + [column], weights, score) } by {
     words.tail_with_column(columns, column, weights, score.value)
     words.attainable_with_column(columns, column, score.value)
+  }
+}
+
+proof fn longer_scores_fit(tallies: [Tally], columns: [Column], at: Int, weights: Weights) {
+  require motif.is_summable(columns), 0 <= at < columns.size
+  require are_tallies_of(tallies, columns[..at], weights)
+  claim every score in columns[at] { can_add(tallies, score) }
+
+  prove columns[..at] + [columns[at]] == columns[..at + 1]
+  prove every score in columns[at] { can_add(tallies, score) } by {
+    prove every tally in tallies { Int.min_value() <= tally.score + score <= Int.max_value() } by {
+      tallies_at(tallies, columns[..at], weights, tally.score)
+      words.attainable_with_column(columns[..at], columns[at], tally.score + score)
+      motif.attainable_score_fits(columns, at + 1, tally.score + score)
+    }
   }
 }
 

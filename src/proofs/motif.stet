@@ -55,3 +55,45 @@ proof fn summable_by_extremes(columns: [Column]) {
     within_extremes(columns, word)
   }
 }
+
+proof fn extremes_of_prefix(columns: [Column], size: Int) {
+  require 0 <= size <= columns.size
+  claim most_lost(columns) <= most_lost(columns[..size])
+  claim most_gained(columns[..size]) <= most_gained(columns)
+
+  if size < columns.size { extremes_of_prefix(columns[..columns.size - 1], size) }
+}
+
+proof fn score_is_between(columns: [Column], word: [Base]) {
+  claim words.losses_of(columns, word)
+    <= words.score_of(columns, word)
+    <= words.gains_of(columns, word)
+
+  if columns.size > 0 and word.size > 0 {
+    score_is_between(columns[..columns.size - 1], word[..word.size - 1])
+  }
+}
+
+// A score fits at each step, as its columns are added up.
+pub proof fn partial_score_fits(columns: [Column], size: Int, word: [Base]) {
+  require is_summable(columns), 0 <= size <= columns.size
+  claim Int.min_value() <= words.score_of(columns[..size], word) <= Int.max_value()
+
+  summable_by_extremes(columns)
+  extremes_of_prefix(columns, size)
+  within_extremes(columns[..size], word)
+  score_is_between(columns[..size], word)
+}
+
+pub proof fn attainable_score_fits(columns: [Column], size: Int, score: Int) {
+  require is_summable(columns), 0 <= size <= columns.size
+  claim if words.is_attainable(columns[..size], score) {
+    Int.min_value() <= score <= Int.max_value()
+  }
+
+  prove every word in words.all_words(size) {
+    Int.min_value() <= words.score_of(columns[..size], word) <= Int.max_value()
+  } by {
+    partial_score_fits(columns, size, word)
+  }
+}

@@ -182,3 +182,26 @@ proof fn weight_with_first_base(weights: Weights, base: Base, word: [Base]) {
 
   if word.size > 0 { weight_with_first_base(weights, base, word[..word.size - 1]) }
 }
+
+// So a chance's denominator is never 0.
+pub proof fn total_is_positive(columns: [Column], weights: Weights) {
+  require weights[0] > 0 or weights[1] > 0
+  claim total_weight(columns, weights) > 0
+
+  word = run_of(if weights[0] > 0 { :a } else { :c }, columns.size)
+  each_word_is_listed_once(word)
+  run_has_weight(weights, if weights[0] > 0 { :a } else { :c }, columns.size)
+}
+
+spec fn run_of(base: Base, size: Int) -> [Base] {
+  claim result.size == max(size, 0)
+
+  if size <= 0 { [] } else { run_of(base, size - 1) + [base] }
+}
+
+proof fn run_has_weight(weights: Weights, base: Base, size: Int) {
+  require weights[Int(base)] > 0
+  claim weight_of(weights, run_of(base, size)) > 0
+
+  if size > 0 { run_has_weight(weights, base, size - 1) }
+}
