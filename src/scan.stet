@@ -21,7 +21,7 @@ spec fn has_unknown(window: [Letter]) -> Bool {
 }
 
 // The word in a window that has no unknown letter, as it's read on this strand.
-spec fn word_in(window: [Letter], strand: Strand) -> [Base] {
+pub spec fn word_in(window: [Letter], strand: Strand) -> [Base] {
   bases = window.map(letter => letter.base else Base.a)
   match strand {
     :forward => bases
@@ -46,6 +46,30 @@ spec fn match_score(
 
 spec fn is_skipped(columns: [Column], letters: [Letter], start: Int) -> Bool {
   0 <= start <= letters.size - columns.size and has_unknown(letters[start..start + columns.size])
+}
+
+// A match, as claims describe it.
+pub spec data Hit { start: Int, strand: Strand, score: Int }
+
+pub spec fn Match.hit(self) -> Hit { Hit { start: @start, strand: @strand, score: @score } }
+
+// All that should be reported of the windows that start before `end`, in order.
+pub spec fn hits_before(columns: [Column], cutoff: Int?, letters: [Letter], end: Int) -> [Hit] {
+  if end <= 0 { return [] }
+  hits_before(columns, cutoff, letters, end - 1)
+    + hit_at(columns, cutoff, letters, end - 1, :forward)
+    + hit_at(columns, cutoff, letters, end - 1, :backward)
+}
+
+spec fn hit_at(
+  columns: [Column],
+  cutoff: Int?,
+  letters: [Letter],
+  start: Int,
+  strand: Strand,
+) -> [Hit] {
+  score = match_score(columns, cutoff, letters, start, strand) else return []
+  [Hit { start, strand, score }]
 }
 
 // Matches are in order of their starts, with the forward strand first.
@@ -99,6 +123,10 @@ fn find_matches(
     every j in 0..i { result.matches[j].rank() < result.matches[i].rank() }
   }
 
+  // So they carry on just where those of the earlier windows left off.
+  claim hits_before(columns, cutoff, letters, from) + result.matches.map(found => found.hit())
+    == hits_before(columns, cutoff, letters, to)
+
   // Each window is either skipped or scored.
   claim result.skipped == range_list(from, to).count(start => is_skipped(columns, letters, start))
   claim result.scored + result.skipped == to - from
@@ -110,6 +138,9 @@ fn find_matches(
         and match_score(columns, cutoff, letters, found.start, found.strand) == found.score
     }
 
+    invariant hits_before(columns, cutoff, letters, from)
+        + findings.matches.map(found => found.hit())
+      == hits_before(columns, cutoff, letters, start)
     invariant findings.scored + findings.skipped == start - from
 
     scores = score_window(columns, letters[start..start + columns.size]) else {
@@ -160,8 +191,15 @@ fn score_window(columns: [Column], window: [Letter]) -> WindowScores? {
 
 // The word that matched, as it's read on its own strand.
 pub fn Match.word(self, width: Size, letters: [Letter]) -> Text {
+  proved require @start + width <= letters.size and not has_unknown(letters[@start..@start + width])
+  spec bases = word_in(letters[@start..@start + width], @strand)
+  claim never panics
+  claim result.bytes == bases.map(base => base.symbol)
+
   var word = ""
   for at in 0..width {
+    invariant word.size == at and every i in 0..at { word[i] == bases[i].symbol }
+
     letter = match @strand {
       :forward => letters[@start + at].base
       :backward => letters[@start + width - 1 - at].base?.complement
