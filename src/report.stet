@@ -5,9 +5,12 @@ import ./chance { Chance }
 import ./cutoff { Calibration }
 import ./distribution { Distribution }
 import ./dna { Base }
-import ./inputs { Sample }
+import ./fasta { Sequence }
+import ./inputs { Sample, SequenceFile }
 import ./motif { Motif }
-import ./scan
+import ./scan { Hit, Match }
+
+part rows
 
 pub fn print_background(sample: Sample) {
   Console.print("letter\tcount\tfrequency\texact_frequency")
@@ -48,41 +51,152 @@ pub fn print_cutoffs(motifs: [Motif], background: Background, rate: Chance) {
   }
 }
 
+const matches_header = "motif\tfile\tsequence\tstart\tend\tstrand\tword\tscore\ttail\texact_tail"
+
 // The totals for each motif go to standard error, so that the output is only the table.
 pub fn print_matches(motifs: [Motif], sample: Sample, rate: Chance) {
-  Console.print("motif\tfile\tsequence\tstart\tend\tstrand\tword\tscore\ttail\texact_tail")
-  for motif in motifs { print_motif_matches(motif, sample, rate) }
+  claim io.printed()
+    == "{matches_header}\n".bytes + motifs.flat_map(motif => motif_rows(motif, sample, rate))
+
+  Console.print(matches_header)
+  for at, motif in motifs {
+    invariant io.printed()
+      == "{matches_header}\n".bytes
+        + motifs[..at].flat_map(earlier => motif_rows(earlier, sample, rate))
+
+    print_motif_matches(motif, sample, rate)
+  }
+}
+
+// What's kept while one motif's matches are printed.
+type Progress {
+  tails: Map<Int, Text> = Map(),  // Putting a fraction in its lowest terms is slow.
+  matches: Int = 0,
+  scored: Int = 0,
+  skipped: Int = 0,
 }
 
 fn print_motif_matches(motif: Motif, sample: Sample, rate: Chance) {
-  calibration = cutoff.calibrate(motif, sample.background, rate)
-  width = motif.columns.size
-  var tails = Map<Int, Text>()  // Putting a fraction in its lowest terms is slow.
-  var match_count = 0, scored = 0, skipped = 0
-  for file in sample.files {
-    for sequence in file.sequences {
-      scan.each_block(motif.columns, calibration.cutoff, sequence.letters, findings => {
-        for found in findings.matches {
-          place = "{file.name}\t{sequence.name}\t{found.start + 1}\t{found.start + width}"
-          word = found.word(width, sequence.letters)
-          tail = tails.get_or_insert_by(
-            found.score,
-            () => chance_cells(calibration.tail_chance(found.score)),
-          )
-          Console.print("{motif.name}\t{place}\t{found.strand.sign}\t{word}\t{found.score}\t{tail}")
-        }
+  claim io.printed() == motif_rows(motif, sample, rate)
 
-        match_count += findings.matches.size
-        scored += findings.scored
-        skipped += findings.skipped
-      })
-    }
+  calibration = cutoff.calibrate(motif, sample.background, rate)
+  var progress = Progress {}
+  prove known_calibration(motif, sample.background, rate) == calibration
+  for at, file in sample.files {
+    invariant are_tails_of(progress.tails, calibration)
+    invariant io.printed()
+      == sample.files[..at].flat_map(earlier => file_rows(motif, calibration, earlier))
+
+    print_file_matches(motif, calibration, file, edit progress)
   }
 
+  prove io.printed() == motif_rows(motif, sample, rate)
+
   io.print_error("{motif.name}: {cutoff_summary(calibration)}")
+  Progress { matches, scored, skipped, .. } = progress
   io.print_error(
-    "{motif.name}: matches {match_count}, windows scored {scored}, windows skipped {skipped}"
+    "{motif.name}: matches {matches}, windows scored {scored}, windows skipped {skipped}"
   )
+}
+
+fn print_file_matches(
+  motif: Motif,
+  calibration: Calibration,
+  file: SequenceFile,
+  edit progress: Progress,
+) {
+  proved require are_tails_of(progress.tails, calibration)
+  claim are_tails_of(progress.tails, calibration)
+  claim io.printed() == file_rows(motif, calibration, file)
+
+  for sequence in file.sequences {
+    print_sequence_matches(motif, calibration, file.name, sequence, edit progress)
+  }
+}
+
+fn print_sequence_matches(
+  motif: Motif,
+  calibration: Calibration,
+  file_name: Str,
+  sequence: Sequence,
+  edit progress: Progress,
+) {
+  proved require are_tails_of(progress.tails, calibration)
+  claim are_tails_of(progress.tails, calibration)
+  claim io.printed() == sequence_rows(motif, calibration, file_name, sequence)
+
+  columns = motif.columns
+  letters = sequence.letters
+  for block in 0..scan.block_count(columns, letters) {
+    spec done = scan.windows_in_blocks(columns, letters, block)
+
+    invariant are_tails_of(progress.tails, calibration)
+    invariant io.printed() == rows_of(
+      motif,
+      calibration,
+      file_name,
+      sequence,
+      scan.hits_before(columns, calibration.cutoff, letters, done),
+    )
+
+    findings = scan.find_in_block(columns, calibration.cutoff, letters, block)
+    print_rows(motif, calibration, file_name, sequence, findings.matches, edit progress.tails)
+    progress.matches += findings.matches.size
+    progress.scored += findings.scored
+    progress.skipped += findings.skipped
+  }
+}
+
+fn print_rows(
+  motif: Motif,
+  calibration: Calibration,
+  file_name: Str,
+  sequence: Sequence,
+  matches: [Match],
+  edit tails: Map<Int, Text>,
+) {
+  proved require every found in matches {
+    scan.is_scorable(motif.columns.size, sequence.letters, found.start)
+  }
+
+  proved require are_tails_of(tails, calibration)
+  claim are_tails_of(tails, calibration)
+  claim io.printed()
+    == rows_of(motif, calibration, file_name, sequence, matches.map(found => found.hit()))
+
+  for at, found in matches {
+    invariant are_tails_of(tails, calibration)
+    invariant io.printed() == rows_of(
+      motif,
+      calibration,
+      file_name,
+      sequence,
+      matches[..at].map(earlier => earlier.hit()),
+    )
+
+    print_row(motif, calibration, file_name, sequence, found, edit tails)
+  }
+}
+
+fn print_row(
+  motif: Motif,
+  calibration: Calibration,
+  file_name: Str,
+  sequence: Sequence,
+  found: Match,
+  edit tails: Map<Int, Text>,
+) {
+  proved require scan.is_scorable(motif.columns.size, sequence.letters, found.start)
+  proved require are_tails_of(tails, calibration)
+  claim are_tails_of(tails, calibration)
+  claim io.printed() == match_row(motif, calibration, file_name, sequence, found.hit())
+
+  width = motif.columns.size
+  place = "{file_name}\t{sequence.name}\t{found.start + 1}\t{found.start + width}"
+  word = found.word(width, sequence.letters)
+  tail =
+    tails.get_or_insert_by(found.score, () => chance_cells(calibration.tail_chance(found.score)))
+  Console.print("{motif.name}\t{place}\t{found.strand.sign}\t{word}\t{found.score}\t{tail}")
 }
 
 fn cutoff_summary(calibration: Calibration) -> Text {

@@ -48,6 +48,10 @@ spec fn is_skipped(columns: [Column], letters: [Letter], start: Int) -> Bool {
   0 <= start <= letters.size - columns.size and has_unknown(letters[start..start + columns.size])
 }
 
+pub spec fn is_scorable(width: Int, letters: [Letter], start: Int) -> Bool {
+  0 <= start <= start + width <= letters.size and not has_unknown(letters[start..start + width])
+}
+
 // A match, as claims describe it.
 pub spec data Hit { start: Int, strand: Strand, score: Int }
 
@@ -81,14 +85,24 @@ fn window_count(columns: [Column], letters: [Letter]) -> Size {
 
 const block_size = 1 << 16
 
-// Scans a whole sequence, a block of windows at a time, so that its matches needn't fit in memory.
-pub fn each_block(columns: [Column], cutoff: Int?, letters: [Letter], visit: fn(Findings)) {
+// A sequence is scanned a block of windows at a time, so that its matches needn't fit in memory.
+pub fn block_count(columns: [Column], letters: [Letter]) -> Size {
+  (window_count(columns, letters) + block_size - 1) / block_size
+}
+
+// How many windows the first `blocks` blocks have.
+pub fn windows_in_blocks(columns: [Column], letters: [Letter], blocks: Size) -> Size {
+  require blocks <= block_count(columns, letters)
+
+  min(blocks * block_size, window_count(columns, letters))
+}
+
+pub fn find_in_block(columns: [Column], cutoff: Int?, letters: [Letter], block: Size) -> Findings {
+  require block < block_count(columns, letters)
   proved require motif.is_summable(columns)
 
-  windows = window_count(columns, letters)
-  for from in 0..windows by block_size {
-    visit(find_matches(columns, cutoff, letters, from, min(from + block_size, windows)))
-  }
+  from = windows_in_blocks(columns, letters, block)
+  find_matches(columns, cutoff, letters, from, windows_in_blocks(columns, letters, block + 1))
 }
 
 // Scans the windows that start in `from..to`. With no cutoff, it only counts them.
@@ -191,7 +205,7 @@ fn score_window(columns: [Column], window: [Letter]) -> WindowScores? {
 
 // The word that matched, as it's read on its own strand.
 pub fn Match.word(self, width: Size, letters: [Letter]) -> Text {
-  proved require @start + width <= letters.size and not has_unknown(letters[@start..@start + width])
+  proved require is_scorable(width, letters, @start)
   spec bases = word_in(letters[@start..@start + width], @strand)
   claim never panics
   claim result.bytes == bases.map(base => base.symbol)

@@ -37,9 +37,10 @@ test "a sequence that's shorter than the motif has no windows" {
 test "no window is lost or repeated where two blocks meet" {
   windows = block_size + each(-1, 0, 1)
   var starts = List<Int>()
-  each_block(aac, 2, letters_of("A".repeat(windows + 2)), findings => {
-    for found in findings.matches { starts.push(found.start) }
-  })
+  letters = letters_of("A".repeat(windows + 2))
+  for block in 0..block_count(aac, letters) {
+    for found in find_in_block(aac, 2, letters, block).matches { starts.push(found.start) }
+  }
 
   expect starts == List.filled_by(windows, start => start)
 }
