@@ -57,9 +57,11 @@ const matches_header = "motif\tfile\tsequence\tstart\tend\tstrand\tword\tscore\t
 pub fn print_matches(motifs: [Motif], sample: Sample, rate: Chance) {
   claim io.printed()
     == "{matches_header}\n".bytes + motifs.flat_map(motif => motif_rows(motif, sample, rate))
+  claim every motif in motifs { has_printed_totals(motif, sample, rate) }
 
   Console.print(matches_header)
   for at, motif in motifs {
+    invariant every earlier in motifs[..at] { has_printed_totals(earlier, sample, rate) }
     invariant io.printed()
       == "{matches_header}\n".bytes
         + motifs[..at].flat_map(earlier => motif_rows(earlier, sample, rate))
@@ -78,11 +80,17 @@ type Progress {
 
 fn print_motif_matches(motif: Motif, sample: Sample, rate: Chance) {
   claim io.printed() == motif_rows(motif, sample, rate)
+  claim has_printed_totals(motif, sample, rate)
 
   calibration = cutoff.calibrate(motif, sample.background, rate)
   var progress = Progress {}
   prove known_calibration(motif, sample.background, rate) == calibration
   for at, file in sample.files {
+    invariant every total: Total {
+      progress.count(total)
+        == sample.files[..at].sum(earlier => file_total(total, motif, calibration, earlier))
+    }
+
     invariant are_tails_of(progress.tails, calibration)
     invariant io.printed()
       == sample.files[..at].flat_map(earlier => file_rows(motif, calibration, earlier))
@@ -94,9 +102,17 @@ fn print_motif_matches(motif: Motif, sample: Sample, rate: Chance) {
 
   io.print_error("{motif.name}: {cutoff_summary(calibration)}")
   Progress { matches, scored, skipped, .. } = progress
-  io.print_error(
-    "{motif.name}: matches {matches}, windows scored {scored}, windows skipped {skipped}"
-  )
+  totals = "{motif.name}: matches {matches}, windows scored {scored}, windows skipped {skipped}"
+
+  // These steps make the proof much quicker.
+  prove matches == sample.files.sum(file => file_total(:matches, motif, calibration, file))
+  prove scored == sample.files.sum(file => file_total(:scored, motif, calibration, file))
+  prove skipped == sample.files.sum(file => file_total(:skipped, motif, calibration, file))
+  prove totals.bytes == totals_line(motif, sample, rate) by {
+    unfold totals_line(motif, sample, rate)
+  }
+
+  io.print_error(totals)
 }
 
 fn print_file_matches(
@@ -108,8 +124,18 @@ fn print_file_matches(
   proved require are_tails_of(progress.tails, calibration)
   claim are_tails_of(progress.tails, calibration)
   claim io.printed() == file_rows(motif, calibration, file)
+  claim every total: Total {
+    progress.count(total)
+      == (old progress).count(total) + file_total(total, motif, calibration, file)
+  }
 
-  for sequence in file.sequences {
+  for at, sequence in file.sequences {
+    invariant every total: Total {
+      progress.count(total)
+        == (old progress).count(total)
+          + file.sequences[..at].sum(earlier => sequence_total(total, motif, calibration, earlier))
+    }
+
     print_sequence_matches(motif, calibration, file.name, sequence, edit progress)
   }
 }
@@ -124,11 +150,20 @@ fn print_sequence_matches(
   proved require are_tails_of(progress.tails, calibration)
   claim are_tails_of(progress.tails, calibration)
   claim io.printed() == sequence_rows(motif, calibration, file_name, sequence)
+  claim every total: Total {
+    progress.count(total)
+      == (old progress).count(total) + sequence_total(total, motif, calibration, sequence)
+  }
 
   columns = motif.columns
   letters = sequence.letters
   for block in 0..scan.block_count(columns, letters) {
     spec done = scan.windows_in_blocks(columns, letters, block)
+
+    invariant every total: Total {
+      progress.count(total)
+        == (old progress).count(total) + total_before(total, motif, calibration, sequence, done)
+    }
 
     invariant are_tails_of(progress.tails, calibration)
     invariant io.printed() == rows_of(

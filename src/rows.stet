@@ -11,6 +11,7 @@ fn known_tail(calibration: Calibration, score: Int) -> Text? {
 }
 
 spec fn motif_rows(motif: Motif, sample: Sample, rate: Chance) -> [u8] {
+  opaque
   calibration = known_calibration(motif, sample.background, rate) else return []
   sample.files.flat_map(file => file_rows(motif, calibration, file))
 }
@@ -60,6 +61,66 @@ spec fn match_row(
   "{motif.name}\t{file_name}\t{sequence.name}\t{hit.start + 1}\t{end}\t{hit.strand.sign}\t".bytes
     + word
     + "\t{hit.score}\t{tail}\n".bytes
+}
+
+// Whether standard error has had the line with this motif's totals, over all the files.
+spec fn has_printed_totals(motif: Motif, sample: Sample, rate: Chance) -> Bool {
+  any io.print_error(line) returned _ { line.bytes == totals_line(motif, sample, rate) }
+}
+
+type Total = matches | scored | skipped
+
+spec fn totals_line(motif: Motif, sample: Sample, rate: Chance) -> [u8] {
+  opaque
+  calibration = known_calibration(motif, sample.background, rate) else return []
+  matches = sample.files.sum(file => file_total(:matches, motif, calibration, file))
+  scored = sample.files.sum(file => file_total(:scored, motif, calibration, file))
+  skipped = sample.files.sum(file => file_total(:skipped, motif, calibration, file))
+  "{motif.name}: matches {matches}, windows scored {scored}, windows skipped {skipped}".bytes
+}
+
+spec fn file_total(
+  total: Total,
+  motif: Motif,
+  calibration: Calibration,
+  file: SequenceFile,
+) -> Int {
+  file.sequences.sum(sequence => sequence_total(total, motif, calibration, sequence))
+}
+
+spec fn sequence_total(
+  total: Total,
+  motif: Motif,
+  calibration: Calibration,
+  sequence: Sequence,
+) -> Int {
+  windows = max(sequence.letters.size - motif.columns.size + 1, 0)
+  total_before(total, motif, calibration, sequence, windows)
+}
+
+// The total for the windows that start before `end`.
+spec fn total_before(
+  total: Total,
+  motif: Motif,
+  calibration: Calibration,
+  sequence: Sequence,
+  end: Int,
+) -> Int {
+  skipped =
+    range_list(0, end).count(start => scan.is_skipped(motif.columns, sequence.letters, start))
+  match total {
+    :matches => scan.hits_before(motif.columns, calibration.cutoff, sequence.letters, end).size
+    :scored => end - skipped
+    :skipped => skipped
+  }
+}
+
+spec fn Progress.count(self, total: Total) -> Int {
+  match total {
+    :matches => @matches
+    :scored => @scored
+    :skipped => @skipped
+  }
 }
 
 spec fn are_tails_of(tails: Map<Int, Text>, calibration: Calibration) -> Bool {

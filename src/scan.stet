@@ -44,7 +44,7 @@ spec fn match_score(
   if not has_unknown(window) and cutoff is some(lowest) and score >= lowest { score } else { none }
 }
 
-spec fn is_skipped(columns: [Column], letters: [Letter], start: Int) -> Bool {
+pub spec fn is_skipped(columns: [Column], letters: [Letter], start: Int) -> Bool {
   0 <= start <= letters.size - columns.size and has_unknown(letters[start..start + columns.size])
 }
 
