@@ -4,6 +4,7 @@ import cli
 import io
 import printf
 import ./background { Background, Census }
+import ./dna { Base }
 import ./fasta { Sequence }
 import ./motif { Motif }
 import ./motif_file
@@ -26,15 +27,67 @@ pub fn read_motifs(file: cli.File) -> List<Motif> {
 }
 
 pub fn read_sample(named: [cli.FileOrDash]) -> Sample {
-  files = named.map(file => read_sequences(file))
-  var census = Census {}
-  for file in files {
-    for sequence in file.sequences { census.add(sequence.letters) }
+  // Every file that's named is read and kept, in order, and all of them are measured.
+  claim if succeeds {
+    result.files.size == named.size
+      and every at in 0..named.size { was_read(named[at], result.files[at]) }
   }
 
+  claim if succeeds {
+    is_census_of(result.census, result.files) and Background.of(result.census) == result.background
+  }
+
+  var files = List<SequenceFile>()
+  for at, file in named {
+    invariant files.size == at and every done in 0..at { was_read(named[done], files[done]) }
+
+    files.push(read_sequences(file))
+  }
+
+  census = census_of(files)
   background = Background.of(census)
     else fail InputError { message: "the sequences have no A, C, G or T to measure" }
   Sample { files, census, background }
+}
+
+spec fn was_read(named: cli.FileOrDash, file: SequenceFile) -> Bool {
+  any read_sequences(source) returned contents { identical(source, named) and contents == file }
+}
+
+// How many letters of all the files have this base, or are unknown if it's none.
+spec fn letter_count(files: [SequenceFile], base: Base?) -> Int {
+  files.sum(file => count_in(file.sequences, base))
+}
+
+spec fn count_in(sequences: [Sequence], base: Base?) -> Int {
+  sequences.sum(sequence => sequence.letters.count(letter => letter.base == base))
+}
+
+spec fn is_census_of(census: Census, files: [SequenceFile]) -> Bool {
+  census.unknown == letter_count(files, none)
+    and every base: Base { census.bases[Int(base)] == letter_count(files, base) }
+}
+
+fn census_of(files: [SequenceFile]) -> Census {
+  claim is_census_of(result, files)
+
+  var census = Census {}
+  for at, file in files {
+    invariant is_census_of(census, files[..at])
+
+    for done, sequence in file.sequences {
+      invariant census.unknown
+        == letter_count(files[..at], none) + count_in(file.sequences[..done], none)
+      invariant every base: Base {
+        census.bases[Int(base)]
+          == letter_count(files[..at], base) + count_in(file.sequences[..done], base)
+      }
+
+      census.add(sequence.letters)
+    }
+  }
+
+  census
 }
 
 fn read_sequences(file: cli.FileOrDash) -> SequenceFile {

@@ -22,8 +22,61 @@ data Limit {
 Command is cli.Cli
 Limit is cli.Cli { rate as "-r --rate RATE" }
 
+spec fn was_measured(background: Background, fasta: [cli.FileOrDash]) -> Bool {
+  any inputs.read_sample(named) returned sample {
+    named == fasta and sample.background == background
+  }
+}
+
 // Every input is read before anything is printed, so a damaged file never leaves half a table.
 fn run(command: Command) {
+  claim if fails { Console.print never called and io.print_error never called }
+
+  // The command's report is printed once, and nothing else is.
+  claim never uses Console except [
+    report.print_background,
+    report.print_scores,
+    report.print_cutoffs,
+    report.print_matches,
+  ]
+  claim if succeeds {
+    match command {
+      :background(_) => report.print_background.calls.size == 1
+      :scores(_, _) => report.print_scores.calls.size == 1
+      :cutoffs(_, _, _) => report.print_cutoffs.calls.size == 1
+      :scan(_, _, _) => report.print_matches.calls.size == 1
+    }
+  }
+
+  // Each report is given all that was read from the files that were named, and the rate as given.
+  claim before report.print_background(sample) {
+    command is :background(fasta) and inputs.read_sample(fasta) returned sample
+  }
+
+  claim before report.print_scores(motifs, background) {
+    command is :scores(motif_file, fasta)
+      and inputs.read_motifs(motif_file) returned motifs
+      and if fasta.is_empty() {
+        background == Background.uniform()
+      } else {
+        was_measured(background, fasta)
+      }
+  }
+
+  claim before report.print_cutoffs(motifs, background, rate) {
+    command is :cutoffs(motif_file, fasta, limit)
+      and inputs.read_motifs(motif_file) returned motifs
+      and was_measured(background, fasta)
+      and rate == limit.rate
+  }
+
+  claim before report.print_matches(motifs, sample, rate) {
+    command is :scan(motif_file, fasta, limit)
+      and inputs.read_motifs(motif_file) returned motifs
+      and inputs.read_sample(fasta) returned sample
+      and rate == limit.rate
+  }
+
   match command {
     :background(fasta) => report.print_background(inputs.read_sample(fasta))
     :scores(motif_file, fasta) => {
