@@ -1,14 +1,16 @@
 // Prints each command's table, with tabs between its columns.
+import big { Nat }
 import io
 import ./background { Background }
 import ./chance { Chance }
 import ./cutoff { Calibration }
-import ./distribution { Distribution }
+import ./distribution { Distribution, Level }
 import ./dna { Base }
 import ./fasta { Sequence }
 import ./inputs { Sample, SequenceFile }
 import ./motif { Motif }
 import ./scan { Hit, Match }
+import ./words
 
 part rows
 
@@ -22,32 +24,74 @@ pub fn print_background(sample: Sample) {
   Console.print("unknown\t{sample.census.unknown}\tNA\tNA")
 }
 
+const scores_header = "motif\tscore\twords\twords_reaching\tchance\texact_chance\ttail\texact_tail"
+
 pub fn print_scores(motifs: [Motif], background: Background) {
-  Console.print("motif\tscore\twords\twords_reaching\tchance\texact_chance\ttail\texact_tail")
-  for motif in motifs {
-    counts = Distribution.of_word_counts(motif.columns)
-    chances = Distribution.of(motif.columns, background.weights())
-    for level in chances.levels {
-      words = counts.level_of(level.score)
-      chance = chance_cells(chances.chance(level.weight))
-      tail = chance_cells(chances.chance(level.tail))
-      Console.print("{motif.name}\t{level.score}\t{words.weight}\t{words.tail}\t{chance}\t{tail}")
-    }
+  claim io.printed()
+    == "{scores_header}\n".bytes + motifs.flat_map(motif => score_rows(motif, background))
+
+  Console.print(scores_header)
+  for at, motif in motifs {
+    invariant io.printed()
+      == "{scores_header}\n".bytes
+        + motifs[..at].flat_map(earlier => score_rows(earlier, background))
+
+    print_motif_scores(motif, background)
   }
 }
 
+fn print_motif_scores(motif: Motif, background: Background) {
+  claim io.printed() == score_rows(motif, background)
+
+  counts = Distribution.of_word_counts(motif.columns)
+  chances = Distribution.of(motif.columns, background.weights())
+  prove known_chances(motif, background) == chances
+  for at, level in chances.levels {
+    invariant io.printed()
+      == chances.levels[..at].flat_map(earlier => score_row(motif, chances, earlier))
+
+    print_score(motif, counts, chances, level)
+  }
+}
+
+fn print_score(motif: Motif, counts: Distribution, chances: Distribution, level: Level) {
+  proved require counts.describes(motif.columns, [1, 1, 1, 1])
+  claim io.printed() == score_row(motif, chances, level)
+
+  counted = counts.level_of(level.score)
+  chance = chance_cells(chances.chance(level.weight))
+  tail = chance_cells(chances.chance(level.tail))
+  Console.print("{motif.name}\t{level.score}\t{counted.weight}\t{counted.tail}\t{chance}\t{tail}")
+}
+
+const cutoffs_header = "motif\tcutoff\twords_reaching\ttail\texact_tail"
+
 pub fn print_cutoffs(motifs: [Motif], background: Background, rate: Chance) {
-  Console.print("motif\tcutoff\twords_reaching\ttail\texact_tail")
-  for motif in motifs {
-    calibration = cutoff.calibrate(motif, background, rate)
-    if calibration.cutoff is some(score) {
-      counts = Distribution.of_word_counts(motif.columns)
-      tail = chance_cells(calibration.tail_chance(score))
-      Console.print("{motif.name}\t{score}\t{counts.level_of(score).tail}\t{tail}")
-    } else {
-      Console.print("{motif.name}\tnone\tNA\tNA\tNA")
-      io.print_error("{motif.name}: {cutoff_summary(calibration)}")
-    }
+  claim io.printed()
+    == "{cutoffs_header}\n".bytes + motifs.flat_map(motif => cutoff_row(motif, background, rate))
+
+  Console.print(cutoffs_header)
+  for at, motif in motifs {
+    invariant io.printed()
+      == "{cutoffs_header}\n".bytes
+        + motifs[..at].flat_map(earlier => cutoff_row(earlier, background, rate))
+
+    print_cutoff(motif, background, rate)
+  }
+}
+
+fn print_cutoff(motif: Motif, background: Background, rate: Chance) {
+  claim io.printed() == cutoff_row(motif, background, rate)
+
+  calibration = cutoff.calibrate(motif, background, rate)
+  prove known_calibration(motif, background, rate) == calibration
+  if calibration.cutoff is some(score) {
+    counts = Distribution.of_word_counts(motif.columns)
+    tail = chance_cells(calibration.tail_chance(score))
+    Console.print("{motif.name}\t{score}\t{counts.level_of(score).tail}\t{tail}")
+  } else {
+    Console.print("{motif.name}\tnone\tNA\tNA\tNA")
+    io.print_error("{motif.name}: {cutoff_summary(calibration)}")
   }
 }
 

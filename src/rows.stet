@@ -10,6 +10,36 @@ fn known_tail(calibration: Calibration, score: Int) -> Text? {
   chance_cells(calibration.tail_chance(score))
 }
 
+fn known_chances(motif: Motif, background: Background) -> Distribution? {
+  Distribution.of(motif.columns, background.weights())
+}
+
+fn known_cells(chances: Distribution, weight: Nat) -> Text? { chance_cells(chances.chance(weight)) }
+
+spec fn score_rows(motif: Motif, background: Background) -> [u8] {
+  opaque
+  chances = known_chances(motif, background) else return []
+  chances.levels.flat_map(level => score_row(motif, chances, level))
+}
+
+spec fn score_row(motif: Motif, chances: Distribution, level: Level) -> [u8] {
+  opaque
+  having = words.score_weight(motif.columns, [1, 1, 1, 1], level.score)
+  reaching = words.tail_weight(motif.columns, [1, 1, 1, 1], level.score)
+  chance = known_cells(chances, level.weight) else return []
+  tail = known_cells(chances, level.tail) else return []
+  "{motif.name}\t{level.score}\t{having}\t{reaching}\t{chance}\t{tail}\n".bytes
+}
+
+spec fn cutoff_row(motif: Motif, background: Background, rate: Chance) -> [u8] {
+  opaque
+  calibration = known_calibration(motif, background, rate) else return []
+  score = calibration.cutoff else return "{motif.name}\tnone\tNA\tNA\tNA\n".bytes
+  reaching = words.tail_weight(motif.columns, [1, 1, 1, 1], score)
+  tail = known_tail(calibration, score) else return []
+  "{motif.name}\t{score}\t{reaching}\t{tail}\n".bytes
+}
+
 spec fn motif_rows(motif: Motif, sample: Sample, rate: Chance) -> [u8] {
   opaque
   calibration = known_calibration(motif, sample.background, rate) else return []
