@@ -26,7 +26,7 @@ pub fn calibrate(motif: Motif, background: Background, rate: Chance) -> Calibrat
   claim never panics except ["deep recursion"]
   claim terminates
 
-  claim result.chances.describes(columns, weights)
+  claim result.chances.describes(columns, weights) and result.chances.covers(columns)
 
   // The cutoff is the lowest score that qualifies, and it's none only if no score does.
   claim if result.cutoff is some(cutoff) { qualifies(cutoff, columns, weights, rate) }
@@ -43,7 +43,6 @@ pub fn calibrate(motif: Motif, background: Background, rate: Chance) -> Calibrat
   }
 
   chances = Distribution.of(motif.columns, background.weights())
-  proof words.total_is_positive(columns, weights)
   lowest: read Level? =
     chances.levels.last_where(level => chances.chance(level.tail).is_at_most(rate))
   cutoff = lowest?.score
@@ -53,6 +52,8 @@ pub fn calibrate(motif: Motif, background: Background, rate: Chance) -> Calibrat
 
 // The chance that a random word reaches this score, which has to be attainable.
 pub fn Calibration.tail_chance(self, score: Int) -> Chance {
+  proved require @chances.has(score)
+  claim never panics
   claim every columns: List<Column> {
     every weights: Weights {
       if @chances.describes(columns, weights) {

@@ -41,10 +41,27 @@ pub spec fn Distribution.describes(self, columns: [Column], weights: Weights) ->
     and @total.value() == words.total_weight(columns, weights)
 }
 
+// Whether this has a chance to give for the score.
+pub spec fn Distribution.has(self, score: Int) -> Bool {
+  (every i in 0..@levels.size {
+    every j in 0..i { @levels[j].score > @levels[i].score }
+  })
+    and (any level in @levels { level.score == score })
+    and @total.value() > 0
+}
+
+// Whether it has one for every score that a word can have.
+pub spec fn Distribution.covers(self, columns: [Column]) -> Bool {
+  @levels.size > 0 and @has(@levels[0].score) and every score: AnyScore {
+    if words.is_attainable(columns, score.value) { @has(score.value) }
+  }
+}
+
 pub fn Distribution.of(columns: [Column], weights: Weights) -> Distribution {
   proved require motif.is_summable(columns)
   claim never panics except ["deep recursion"]
   claim result.describes(columns, weights)
+  claim if weights[0] > 0 or weights[1] > 0 { result.covers(columns) }
 
   tallies = tally_words(columns, weights)
   var levels = List<Level>(), tail = Nat.zero()
@@ -62,13 +79,18 @@ pub fn Distribution.of(columns: [Column], weights: Weights) -> Distribution {
   }
 
   proof total_is_all_tallies(tallies, columns, weights)
+  prove if weights[0] > 0 or weights[1] > 0 { tail.value() > 0 } by {
+    words.total_is_positive(columns, weights)
+  }
+
+  proof words.some_score_is_attainable(columns)
   Distribution { levels, total: tail }
 }
 
 // The distribution in which each weight is a number of words.
 pub fn Distribution.of_word_counts(columns: [Column]) -> Distribution {
   proved require motif.is_summable(columns)
-  claim result.describes(columns, [1, 1, 1, 1])
+  claim result.describes(columns, [1, 1, 1, 1]) and result.covers(columns)
 
   Distribution.of(columns, [1, 1, 1, 1])
 }
@@ -82,6 +104,8 @@ pub fn Distribution.chance(self, weight: Nat) -> Chance {
 
 // The level of a score that some word has.
 pub fn Distribution.level_of(self, score: Int) -> read Level {
+  proved require @has(score)
+  claim never panics
   claim result.score == score and @levels.has(result)
 
   at = @levels.partition_point(level => level.score > score)

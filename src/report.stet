@@ -9,10 +9,13 @@ import ./dna { Base }
 import ./fasta { Sequence }
 import ./inputs { Sample, SequenceFile }
 import ./motif { Motif }
-import ./scan { Hit, Match }
+import ./scan { Findings, Hit, Match }
 import ./words
 
 part rows
+
+// No report panics, whatever it's given. The claims leave out the stack that multiplying big
+// numbers needs, rounding a fraction, dividing it by its common factor, and totals beyond 2^63.
 
 pub fn print_background(sample: Sample) {
   Console.print("letter\tcount\tfrequency\texact_frequency")
@@ -27,6 +30,7 @@ pub fn print_background(sample: Sample) {
 const scores_header = "motif\tscore\twords\twords_reaching\tchance\texact_chance\ttail\texact_tail"
 
 pub fn print_scores(motifs: [Motif], background: Background) {
+  claim never panics except ["deep recursion", Chance.rounded, chance.quotient]
   claim io.printed()
     == "{scores_header}\n".bytes + motifs.flat_map(motif => score_rows(motif, background))
 
@@ -56,6 +60,7 @@ fn print_motif_scores(motif: Motif, background: Background) {
 
 fn print_score(motif: Motif, counts: Distribution, chances: Distribution, level: Level) {
   proved require counts.describes(motif.columns, [1, 1, 1, 1])
+  proved require counts.has(level.score) and chances.has(level.score)
   claim io.printed() == score_row(motif, chances, level)
 
   counted = counts.level_of(level.score)
@@ -67,6 +72,7 @@ fn print_score(motif: Motif, counts: Distribution, chances: Distribution, level:
 const cutoffs_header = "motif\tcutoff\twords_reaching\ttail\texact_tail"
 
 pub fn print_cutoffs(motifs: [Motif], background: Background, rate: Chance) {
+  claim never panics except ["deep recursion", Chance.rounded, chance.quotient]
   claim io.printed()
     == "{cutoffs_header}\n".bytes + motifs.flat_map(motif => cutoff_row(motif, background, rate))
 
@@ -99,6 +105,7 @@ const matches_header = "motif\tfile\tsequence\tstart\tend\tstrand\tword\tscore\t
 
 // The totals for each motif go to standard error, so that the output is only the table.
 pub fn print_matches(motifs: [Motif], sample: Sample, rate: Chance) {
+  claim never panics except ["deep recursion", Chance.rounded, chance.quotient, Progress.add]
   claim io.printed()
     == "{matches_header}\n".bytes + motifs.flat_map(motif => motif_rows(motif, sample, rate))
   claim every motif in motifs { has_printed_totals(motif, sample, rate) }
@@ -120,6 +127,12 @@ type Progress {
   matches: Int = 0,
   scored: Int = 0,
   skipped: Int = 0,
+}
+
+fn Progress.add(edit self, findings: Findings) {
+  @matches += findings.matches.size
+  @scored += findings.scored
+  @skipped += findings.skipped
 }
 
 fn print_motif_matches(motif: Motif, sample: Sample, rate: Chance) {
@@ -165,6 +178,7 @@ fn print_file_matches(
   file: SequenceFile,
   edit progress: Progress,
 ) {
+  proved require calibration.chances.covers(motif.columns)
   proved require are_tails_of(progress.tails, calibration)
   claim are_tails_of(progress.tails, calibration)
   claim io.printed() == file_rows(motif, calibration, file)
@@ -191,6 +205,7 @@ fn print_sequence_matches(
   sequence: Sequence,
   edit progress: Progress,
 ) {
+  proved require calibration.chances.covers(motif.columns)
   proved require are_tails_of(progress.tails, calibration)
   claim are_tails_of(progress.tails, calibration)
   claim io.printed() == sequence_rows(motif, calibration, file_name, sequence)
@@ -220,9 +235,7 @@ fn print_sequence_matches(
 
     findings = scan.find_in_block(columns, calibration.cutoff, letters, block)
     print_rows(motif, calibration, file_name, sequence, findings.matches, edit progress.tails)
-    progress.matches += findings.matches.size
-    progress.scored += findings.scored
-    progress.skipped += findings.skipped
+    progress.add(findings)
   }
 }
 
@@ -236,6 +249,7 @@ fn print_rows(
 ) {
   proved require every found in matches {
     scan.is_scorable(motif.columns.size, sequence.letters, found.start)
+      and calibration.chances.has(found.score)
   }
 
   proved require are_tails_of(tails, calibration)
@@ -266,6 +280,7 @@ fn print_row(
   edit tails: Map<Int, Text>,
 ) {
   proved require scan.is_scorable(motif.columns.size, sequence.letters, found.start)
+  proved require calibration.chances.has(found.score)
   proved require are_tails_of(tails, calibration)
   claim are_tails_of(tails, calibration)
   claim io.printed() == match_row(motif, calibration, file_name, sequence, found.hit())
@@ -279,6 +294,10 @@ fn print_row(
 }
 
 fn cutoff_summary(calibration: Calibration) -> Text {
+  spec levels = calibration.chances.levels
+  proved require levels.size > 0
+    and calibration.chances.has(calibration.cutoff else levels[0].score)
+
   if calibration.cutoff is some(score) {
     return "cutoff {score}, with tail chance {calibration.tail_chance(score).rounded()}"
   }

@@ -7,6 +7,8 @@ fn known_calibration(motif: Motif, background: Background, rate: Chance) -> Cali
 }
 
 fn known_tail(calibration: Calibration, score: Int) -> Text? {
+  proved require calibration.chances.has(score)
+
   chance_cells(calibration.tail_chance(score))
 }
 
@@ -36,6 +38,7 @@ spec fn cutoff_row(motif: Motif, background: Background, rate: Chance) -> [u8] {
   calibration = known_calibration(motif, background, rate) else return []
   score = calibration.cutoff else return "{motif.name}\tnone\tNA\tNA\tNA\n".bytes
   reaching = words.tail_weight(motif.columns, [1, 1, 1, 1], score)
+  if not calibration.chances.has(score) { return [] }
   tail = known_tail(calibration, score) else return []
   "{motif.name}\t{score}\t{reaching}\t{tail}\n".bytes
 }
@@ -86,6 +89,7 @@ spec fn match_row(
     return []
   }
 
+  if not calibration.chances.has(hit.score) { return [] }
   tail = known_tail(calibration, hit.score) else return []
   word = scan.word_in(sequence.letters[hit.start..end], hit.strand).map(base => base.symbol)
   "{motif.name}\t{file_name}\t{sequence.name}\t{hit.start + 1}\t{end}\t{hit.strand.sign}\t".bytes
@@ -154,5 +158,7 @@ spec fn Progress.count(self, total: Total) -> Int {
 }
 
 spec fn are_tails_of(tails: Map<Int, Text>, calibration: Calibration) -> Bool {
-  every score, cells in tails { known_tail(calibration, score) == cells }
+  every score, cells in tails {
+    calibration.chances.has(score) and known_tail(calibration, score) == cells
+  }
 }

@@ -137,6 +137,8 @@ fn find_matches(
     every j in 0..i { result.matches[j].rank() < result.matches[i].rank() }
   }
 
+  claim every found in result.matches { words.is_attainable(columns, found.score) }
+
   // So they carry on just where those of the earlier windows left off.
   claim hits_before(columns, cutoff, letters, from) + result.matches.map(found => found.hit())
     == hits_before(columns, cutoff, letters, to)
@@ -155,6 +157,7 @@ fn find_matches(
     invariant hits_before(columns, cutoff, letters, from)
         + findings.matches.map(found => found.hit())
       == hits_before(columns, cutoff, letters, start)
+    invariant every found in findings.matches { words.is_attainable(columns, found.score) }
     invariant findings.scored + findings.skipped == start - from
 
     scores = score_window(columns, letters[start..start + columns.size]) else {
@@ -162,6 +165,14 @@ fn find_matches(
       continue
     }
 
+    proof words.score_is_attainable(
+      columns,
+      word_in(letters[start..start + columns.size], :forward),
+    )
+    proof words.score_is_attainable(
+      columns,
+      word_in(letters[start..start + columns.size], :backward),
+    )
     findings.scored += 1
     if is_significant(scores.forward, cutoff) {
       findings.matches.push(Match { start, strand: :forward, score: scores.forward })

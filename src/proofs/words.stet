@@ -205,3 +205,18 @@ proof fn run_has_weight(weights: Weights, base: Base, size: Int) {
 
   if size > 0 { run_has_weight(weights, base, size - 1) }
 }
+
+pub proof fn score_is_attainable(columns: [Column], word: [Base]) {
+  require word.size == columns.size
+  claim is_attainable(columns, score_of(columns, word))
+
+  each_word_is_listed_once(word)
+}
+
+pub proof fn some_score_is_attainable(columns: [Column]) {
+  claim any score: AnyScore { is_attainable(columns, score.value) }
+
+  word = run_of(:a, columns.size)
+  score_is_attainable(columns, word)
+  prove is_attainable(columns, AnyScore { value: score_of(columns, word) }.value)
+}
