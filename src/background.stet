@@ -20,9 +20,12 @@ pub fn Census.add(edit self, letters: [Letter]) {
   }
 }
 
+// The sum of two bases' counts.
+pub type PairCount = u64 where it <= 1 << 57
+
 // Both strands are counted, and each base pair has one base on each. So A is as likely as T, and C
 // as G, and a score has the same chance on either strand.
-pub data Background { at_pairs: u64, gc_pairs: u64 } where at_pairs > 0 or gc_pairs > 0
+pub data Background { at_pairs: PairCount, gc_pairs: PairCount } where at_pairs > 0 or gc_pairs > 0
 
 pub fn Background.uniform() -> Background { Background { at_pairs: 1, gc_pairs: 1 } }
 
@@ -45,6 +48,9 @@ pub fn Background.of(census: Census) -> Background? {
 pub fn Background.weights(self) -> Weights { [@at_pairs, @gc_pairs, @gc_pairs, @at_pairs] }
 
 pub fn Background.frequency(self, base: Base) -> Chance {
+  claim result.numerator.value() == @weights()[Int(base)]
+  claim result.denominator.value() == 2 * (@at_pairs + @gc_pairs)
+
   Chance {
     numerator: Nat.from_u64(@weights()[Int(base)]),
     denominator: Nat.from_u64(@weights().sum()),

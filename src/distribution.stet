@@ -99,6 +99,8 @@ pub fn Distribution.of_word_counts(columns: [Column]) -> Distribution {
 pub fn Distribution.chance(self, weight: Nat) -> Chance {
   require not @total.is_zero()
 
+  claim result.numerator == weight and result.denominator == @total
+
   Chance { numerator: weight, denominator: @total }
 }
 

@@ -18,6 +18,8 @@ part rows
 // numbers needs, rounding a fraction, dividing it by its common factor, and totals beyond 2^63.
 
 pub fn print_background(sample: Sample) {
+  claim never panics except ["deep recursion", Chance.rounded, chance.quotient]
+
   Console.print("letter\tcount\tfrequency\texact_frequency")
   for base in Base.all {
     frequency = chance_cells(sample.background.frequency(base))
