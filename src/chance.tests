@@ -7,6 +7,26 @@ test "a chance is read exactly, however it's written" {
   expect chance(each("1", "1.0", "7/7")).exact() == "1/1"
 }
 
+type Places = Int where 0 <= it <= 18
+
+test "a rate means the same as a decimal, with an exponent and as a fraction" (
+  number: u64,
+  places: Places,
+) {
+  bottom = Int(10).pow(places)
+  top = Int(number % u64(bottom + 1))
+  decimal = "{top / bottom}.{(top % bottom).zero_pad(places)}"
+  for written in [
+    decimal,
+    "{top}e-{places}",
+    "{decimal}E0",
+    "{top}.0e-{places}",
+    "{top}/{bottom}",
+  ] {
+    expect chance(written).exact() == "{top / top.gcd(bottom)}/{bottom / top.gcd(bottom)}"
+  }
+}
+
 test "anything else is refused" {
   expect Chance.read(each("", ".", "e-4", "1e", "5%", " 0.1", "0.1.2", "nan", "0x1")) is none
   expect Chance.read(each("-0.1", "1.00000000000000000001", "1e1", "3/2", "1/0", "0/0")) is none
@@ -27,6 +47,20 @@ test "a chance is rounded to four digits" {
   expect chance("0.99994").rounded() == "9.999e-01"
   expect chance("0.99995").rounded() == "1.000e+00"
   expect chance("1e-9999").rounded() == "1.000e-9999"
+}
+
+test "a chance has its four digits, however small it is" {
+  for zeros in 0..200 {
+    exponent = (zeros + 1).zero_pad(2)
+    for (digits, kept) in [
+      ("1", "1.000"),
+      ("10005", "1.001"),
+      ("5", "5.000"),
+      ("999949", "9.999"),
+    ] {
+      expect chance("0.{"0".repeat(zeros)}{digits}").rounded() == "{kept}e-{exponent}"
+    }
+  }
 }
 
 test "rounding stays within half of the last digit" (numerator: u32, rest: u64) {

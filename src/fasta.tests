@@ -30,3 +30,41 @@ test "a damaged file is refused, with its line" {
 
   expect parse(">s\rACGT\r>t\rACGT\r") fails SyntaxError { line_number: 1, .. }
 }
+
+test "every byte is a base, an unknown letter, a space or an error" {
+  for code in 0..256 {
+    byte = u8(code)
+    var parser = Parser()
+    parser.add_line(">s")
+    line: [u8; 3] = ['A', byte, 'C']
+    expected: List<Letter> = match byte {
+      'A' | 'a' => [:a, :a, :c]
+      'C' | 'c' => [:a, :c, :c]
+      'G' | 'g' => [:a, :g, :c]
+      'T' | 't' => [:a, :t, :c]
+      'A'..='Z' | 'a'..='z' | '-' | '.' | '*' => [:a, :unknown, :c]
+      ' ' | '\t' | '\n' | '\r' | 12 => [:a, :c]
+      else => {
+        expect parser.add_line(line) fails SyntaxError { line_number: 2, .. }
+        continue
+      }
+    }
+
+    parser.add_line(line)
+    expect parser.finish() == [Sequence { name: "s", letters: expected }]
+  }
+}
+
+test "sequences are read back, wherever their lines break" (written: List<List<List<Letter>>>) {
+  var text = "", expected = List<Sequence>()
+  for number, lines in written {
+    text.add(">s{number % 2} described\n")
+    for line in lines {
+      text.add(line.map(letter => "ACGTN"[Int(letter)..Int(letter) + 1]).join("") + "\n")
+    }
+
+    expected.push(Sequence { name: "s{number % 2}", letters: lines.flat_map(line => line) })
+  }
+
+  expect parse(text) == expected
+}

@@ -160,6 +160,14 @@ test "a motif with no cutoff has no matches, and its windows are still counted" 
   })
 }
 
+test "a tab in a file's name doesn't add a column" with scenarios {
+  with_tool(() => {
+    write_file("a\tb.fa", ">s\nTA")
+    expect run_command("scan m.txt 'a\tb.fa' -r 1").stdout
+      .contains("\nya\ta\u{fffd}b.fa\ts\t1\t2\t+")
+  })
+}
+
 test "nothing is printed if the last file is damaged" with scenarios {
   with_tool(() => {
     expect run_command("scan m.txt s.fa - -r 1", input: ">s\nACGT\nAC?")

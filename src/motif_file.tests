@@ -20,6 +20,24 @@ test "tables are read with or without brackets, and with their rows in any order
   expect parse(each(text, "\u{feff}" + text.replace("\n", "\r\n"))) == expected
 }
 
+// Any table of these is accepted, since it would take 2^32 positions to overflow.
+type Scores = List<[i32; 4]> where it.size > 0
+
+test "tables are read back, with their rows in any order" (tables: List<(Scores, [u8; 4])>) {
+  var text = "", expected = List<Motif>()
+  for number, (scores, ranks) in tables {
+    text.add(">m{number}\n")
+    for (row, letter) in [(0, "A"), (1, "C"), (2, "G"), (3, "T")].sorted_by(pair => ranks[pair.0]) {
+      text.add("{letter} {scores.map(column => "{column[row]}").join(" ")}\n")
+    }
+
+    columns: List<Column> = scores.map(column => [column[0], column[1], column[2], column[3]])
+    expected.push(Motif { name: "m{number}", columns })
+  }
+
+  expect parse(text) == expected
+}
+
 fn complaint(text: Str) -> Text {
   _ = parse(text) catch e { return "{e.line_number}: {e.message}" }
   "accepted"

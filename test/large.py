@@ -2,6 +2,7 @@
 """Pipes 40 million letters through the built program, with a motif whose chances need hundreds of
 bits, and checks with Python's own integers that it prints every match, and nothing else."""
 import collections
+import decimal
 import os
 import random
 import re
@@ -11,6 +12,7 @@ from fractions import Fraction
 WIDTH = 24
 RATE = "1e-6"
 COMPLEMENT = str.maketrans("ACGT", "TGCA")
+FOUR_DIGITS = decimal.Context(prec=4, rounding=decimal.ROUND_HALF_UP)
 
 rng = random.Random(1)
 columns = [{base: rng.randint(-300, 100) for base in "ACGT"} for _ in range(WIDTH)]
@@ -88,11 +90,13 @@ run = subprocess.run(
     input=f">chr\n{sequence}\n", capture_output=True, text=True, check=True,
 )
 rows = [line.split("\t") for line in run.stdout.splitlines()[1:]]
-for _, _, _, start, end, strand, word, score, _, exact_tail in rows:
+for _, _, _, start, end, strand, word, score, rounded_tail, exact_tail in rows:
     window = sequence[int(start) - 1 : int(end)]
     assert word == (window if strand == "+" else reverse_complement(window)), start
     assert int(score) == score_of(word) >= cutoff, start
-    assert Fraction(exact_tail) == tails[int(score)], start
+    tail = tails[int(score)]
+    assert exact_tail == f"{tail.numerator}/{tail.denominator}", start
+    assert decimal.Decimal(rounded_tail) == FOUR_DIGITS.divide(tail.numerator, tail.denominator), start
 assert [(int(row[3]), int(row[4]), row[5]) for row in rows] == expected
 assert planted <= {(int(row[3]), row[5]) for row in rows}
 
