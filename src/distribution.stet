@@ -83,7 +83,6 @@ pub fn Distribution.of(columns: [Column], weights: Weights) -> Distribution {
     words.total_is_positive(columns, weights)
   }
 
-  proof words.some_score_is_attainable(columns)
   Distribution { levels, total: tail }
 }
 

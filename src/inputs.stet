@@ -38,11 +38,7 @@ pub fn read_sample(named: [cli.FileOrDash]) -> Sample {
   }
 
   var files = List<SequenceFile>()
-  for at, file in named {
-    invariant files.size == at and every done in 0..at { was_read(named[done], files[done]) }
-
-    files.push(read_sequences(file))
-  }
+  for file in named { files.push(read_sequences(file)) }
 
   census = census_of(files)
   background = Background.of(census)

@@ -24,6 +24,7 @@ pub fn totals_fit(columns: [Column]) -> Bool {
 
   var highest = i128(0), lowest = i128(0)
   for at, column in columns {
+    // These are the gains of the best word so far, and the losses of the worst.
     invariant highest == most_gained(columns[..at]) and lowest == most_lost(columns[..at])
 
     highest += max(max(max(column[0], column[1]), max(column[2], column[3])), 0)

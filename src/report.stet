@@ -51,7 +51,6 @@ fn print_motif_scores(motif: Motif, background: Background) {
 
   counts = Distribution.of_word_counts(motif.columns)
   chances = Distribution.of(motif.columns, background.weights())
-  prove known_chances(motif, background) == chances
   for at, level in chances.levels {
     invariant io.printed()
       == chances.levels[..at].flat_map(earlier => score_row(motif, chances, earlier))
@@ -115,6 +114,8 @@ pub fn print_matches(motifs: [Motif], sample: Sample, rate: Chance) {
   Console.print(matches_header)
   for at, motif in motifs {
     invariant every earlier in motifs[..at] { has_printed_totals(earlier, sample, rate) }
+
+    // The earlier motifs' rows are all out before this one's begin.
     invariant io.printed()
       == "{matches_header}\n".bytes
         + motifs[..at].flat_map(earlier => motif_rows(earlier, sample, rate))
@@ -260,7 +261,6 @@ fn print_rows(
     == rows_of(motif, calibration, file_name, sequence, matches.map(found => found.hit()))
 
   for at, found in matches {
-    invariant are_tails_of(tails, calibration)
     invariant io.printed() == rows_of(
       motif,
       calibration,

@@ -72,10 +72,8 @@ proof fn longer_scores_fit(tallies: [Tally], columns: [Column], at: Int, weights
   require are_tallies_of(tallies, columns[..at], weights)
   claim every score in columns[at] { can_add(tallies, score) }
 
-  prove columns[..at] + [columns[at]] == columns[..at + 1]
   prove every score in columns[at] { can_add(tallies, score) } by {
     prove every tally in tallies { Int.min_value() <= tally.score + score <= Int.max_value() } by {
-      tallies_at(tallies, columns[..at], weights, tally.score)
       words.attainable_with_column(columns[..at], columns[at], tally.score + score)
       motif.attainable_score_fits(columns, at + 1, tally.score + score)
     }

@@ -90,10 +90,4 @@ pub proof fn attainable_score_fits(columns: [Column], size: Int, score: Int) {
   claim if words.is_attainable(columns[..size], score) {
     Int.min_value() <= score <= Int.max_value()
   }
-
-  prove every word in words.all_words(size) {
-    Int.min_value() <= words.score_of(columns[..size], word) <= Int.max_value()
-  } by {
-    partial_score_fits(columns, size, word)
-  }
 }

@@ -51,19 +51,7 @@ proof fn reaching_with_base(
 
   if words.size > 0 {
     reaching_with_base(words[..words.size - 1], columns, column, weights, base, score)
-    word_with_base(columns, column, weights, words[words.size - 1], base)
   }
-}
-
-proof fn word_with_base(
-  columns: [Column],
-  column: Column,
-  weights: Weights,
-  word: [Base],
-  base: Base,
-) {
-  claim score_of(columns + [column], word + [base]) == score_of(columns, word) + column[Int(base)]
-  claim weight_of(weights, word + [base]) == weight_of(weights, word) * weights[Int(base)]
 }
 
 pub proof fn attainable_with_column(columns: [Column], column: Column, score: Int) {
@@ -211,12 +199,4 @@ pub proof fn score_is_attainable(columns: [Column], word: [Base]) {
   claim is_attainable(columns, score_of(columns, word))
 
   each_word_is_listed_once(word)
-}
-
-pub proof fn some_score_is_attainable(columns: [Column]) {
-  claim any score: AnyScore { is_attainable(columns, score.value) }
-
-  word = run_of(:a, columns.size)
-  score_is_attainable(columns, word)
-  prove is_attainable(columns, AnyScore { value: score_of(columns, word) }.value)
 }
