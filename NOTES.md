@@ -23,6 +23,8 @@
 5. A window with an unknown letter is never scored, and each window is counted either as scored or
    as skipped.
 6. A file that's damaged is refused before any result is printed.
+7. Every motif that I give gets its own answer, from all of my files. Once a table is accepted, none
+   of its scores overflows.
 
 ## Other rules that a user would notice
 
@@ -33,6 +35,7 @@
 - Overlapping matches are all reported. They're ordered by motif, file, sequence and start, with `+`
   before `-`.
 - A name is the first word of its header. Two motifs can't share one, but two sequences can.
+- A tab or another control character in a file's name is printed as U+FFFD, so it can't add a column.
 - A table's rows may come in any order, with or without brackets. Lines that begin with `#` are ignored.
 - A file with no motifs or no sequences is an error, and so are sequences that have no known letter
   among them all.

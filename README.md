@@ -55,22 +55,41 @@ the tens of thousands, it takes 3 s and 500 MB, so don't scale a table more fine
 
 ## What's proved, and what's tested
 
-These are proved for every table, background and rate. The claims are stated over a list of all words
-([src/words.stet](src/words.stet)), and apply whenever the program gives an answer.
+These are proved for every table, background, rate and set of sequences. The claims are stated over a
+list of all words ([src/words.stet](src/words.stet)) and the rows that each table has to hold
+([src/rows.stet](src/rows.stet)).
 
 - The scores that it finds are exactly the attainable ones, and their word counts, chances and tail
   chances are those that listing every word would give.
 - The cutoff is the lowest attainable score whose tail chance is at most the rate, and there's none
   only if no score qualifies.
 - Under the background, the chance of reaching the cutoff is at most the rate on each strand.
-- In each block of windows that's scanned, the matches are exactly the windows with no unknown letter
-  that reach the cutoff, each once for each such strand, with its right score. So ties are treated
-  alike. The windows with an unknown letter are counted as skipped, and the rest as scored.
-- Letters are counted correctly, and a base's weight in the background is its count plus its
-  complement's.
+- `scan` prints a row for each window with no unknown letter that reaches the cutoff, once for each
+  such strand, and no other row. So ties are treated alike. That covers every motif, file and sequence,
+  in that order, and each row has its right place, word and score, and its own motif's tail chance.
+- Each motif's totals are printed, and are right over all the files. The windows with an unknown letter
+  are counted as skipped, and the rest as scored.
+- `scores` prints a row for each attainable score of each motif, and `cutoffs` one for each motif.
+- Every FASTA file that's named is read, and the letters of them all are counted. A base's weight in
+  the background is its count plus its complement's.
+- If a file is refused, no result has been printed.
+- The test for overflow fails a table just when some word's positive scores, or its negative ones, add
+  up to more than 64 bits hold. With a table that passes, no score overflows, the search for its cutoff
+  ends, and the report doesn't crash, apart from what's listed below.
 
-These are only tested: reading the files and the rate, which base is which one's complement, cutting a
-sequence into blocks, adding up totals across blocks, sequences and files, and all that's printed,
-including reduced and rounded fractions. The tests compare whole scans with a model that lists every
-word, and check a scan of 40 million letters against Python's integers. Overflow is checked at run
-time.
+The proofs begin with the tables, letters and rate that the readers return, and end where a chance is
+turned into text. So these are only tested:
+
+- reading the command line, the rate and the files, which includes noticing that a file is damaged
+- which base is which one's complement, and the equal frequencies that `scores` uses with no FASTA
+- reducing a fraction to its lowest terms, and rounding it
+- the table that `background` prints, the line about each cutoff on standard error, error messages and
+  exit codes
+
+The tests compare all that each command prints with a model that lists every word, on several motifs
+and files. They also check the built program against Python: every match in 40 million letters, and all
+of the half a million rows of a scan in which every window matches.
+
+A few things aren't proved not to crash, and are checked at run time instead: the readers, the counts
+of letters, windows and matches, rounding and reducing a fraction, and the stack that multiplying big
+numbers needs. No proof covers running out of memory, or output that can't be written.
