@@ -1,4 +1,8 @@
 // What the tables have to hold. Only claims use this, and it never runs.
+//
+// A spec function needs a value for every input, which is what each `return []` is for. None of
+// them excuses a missing row: the reports are proved to have a chance for each score that they look
+// up.
 part of report
 
 // To a proof, these are none if the call doesn't return.
