@@ -175,6 +175,28 @@ test "nothing is printed if the last file is damaged" with scenarios {
   })
 }
 
+test "bare CRs are refused, even where they'd pass for one long comment or header" with scenarios {
+  with_tool(() => {
+    write_file("x.txt", "{motifs}\n# from an old Mac\r>next\rA 1\rC 2\rG 3\rT 4\r")
+    expect run_command("scores x.txt") == refusal("x.txt:6: lines have to end with LF or CR LF")
+    expect run_command("background -", input: ">s\nAC\n>\rACGT\r")
+      == refusal("-:3: lines have to end with LF or CR LF")
+  })
+}
+
+// A crash or a broken download can leave a file at its full size, with zeros for what wasn't
+// written.
+test "zeros are refused, even where they'd pass for a description or a comment" with scenarios {
+  zeros = "\u{0}".repeat(100)
+  complaint = "the line has a zero byte, so the file is damaged or isn't plain text"
+  with_tool(() => {
+    expect run_command("scan m.txt - -r 1", input: ">s\nAC\n>t the seco{zeros}")
+      == refusal("-:3: {complaint}")
+    write_file("x.txt", "{motifs}\n# The next ta{zeros}")
+    expect run_command("scores x.txt") == refusal("x.txt:6: {complaint}")
+  })
+}
+
 // Neither the motifs nor the files are in alphabetical order. `ya` and `aac` can both score 4, with
 // different chances, and each file has a sequence that's named `one`. Together, the files give A
 // and T a chance of 9/26, and C and G of 2/13.
