@@ -362,3 +362,65 @@ test "every command agrees with a model that lists every word" (
       == model.scan(tables, files, sixteenths)
   })
 }
+
+type LineEnd = lf | cr_lf | cr
+
+// How one record was saved, before it was joined to the others. Only motif files have comments.
+data Style { line_end: LineEnd, has_comment: Bool, has_description: Bool }
+type Styles = List<Style> where 1 <= it.size <= 3
+
+fn styled(record: Str, style: Style) -> Text {
+  (header, body) = record.cut('\n')
+  description = if style.has_description { " and what it's for" } else { "" }
+  comment = if style.has_comment { "# Here's another.\n" } else { "" }
+  line_end = match style.line_end {
+    :lf => "\n"
+    :cr_lf => "\r\n"
+    :cr => "\r"
+  }
+
+  "{comment}{header}{description}\n{body else panic("a record has a header")}".replace(
+    "\n",
+    line_end,
+  )
+}
+
+// Zeros overwrite `size` bytes, or as many as there are.
+data Hole { start: u8, size: u8 }
+
+fn with_hole(text: Str, hole: Hole?) -> List<u8> {
+  var bytes = copy text.bytes
+  if hole is some(Hole { start, size }) {
+    from = Int(start) % bytes.size
+    for at in from..min(from + size, bytes.size) { bytes[at] = 0 }
+  }
+
+  bytes
+}
+
+test "a file is either refused or read in full, whatever its line ends and wherever it has zeros" (
+  styles: Styles,
+  hole: Hole?,
+) with scenarios {
+  var tables = List<model.Table>(), motif_text = ""
+  var file = model.File { name: "s.fa", sequences: [] }, sequence_text = ""
+  for at, style in styles {
+    motif = model.Table { name: "m{at}", columns: [[1, 0, at, 0]] }
+    motif_text.add(styled(table_text(motif), style))
+    tables.push(motif)
+    sequence_text.add(styled(">s{at}\nACN\nT\n", Style { ..style, has_comment: false }))
+    file.sequences.push("ACNT")
+  }
+
+  is_sound = hole is none and styles.all(style => style.line_end != :cr)
+  (name, text) = each(("m.txt", copy motif_text), ("s.fa", copy sequence_text))
+  with_tool(() => {
+    write_file("m.txt", tables.map(motif => table_text(motif)).join(""))
+    write_file("s.fa", fasta_text(file))
+    write_file("{name}", with_hole(text, hole))
+
+    outcome = run_command("scan m.txt s.fa --rate 1")
+    is_refused = outcome.exit_code == 1 and outcome.stdout == ""
+    if is_sound or not is_refused { expect outcome == model.scan(tables, [file], 16) }
+  })
+}
