@@ -37,6 +37,8 @@
 - A name is the first word of its header. Two motifs can't share one, but two sequences can.
 - A tab or another control character in a file's name is printed as U+FFFD, so it can't add a column.
 - A table's rows may come in any order, with or without brackets. Lines that begin with `#` are ignored.
+- A header or a comment is refused if it has a zero byte, or a CR before its end, since either may hide
+  lost records.
 - A file with no motifs or no sequences is an error, and so are sequences that have no known letter
   among them all.
 - The background has no pseudocounts.

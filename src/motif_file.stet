@@ -20,9 +20,11 @@ pub fn parse(text: Str) -> List<Motif> {
   for index, untrimmed in text.trim_prefix("\u{feff}").lines() {
     line = untrimmed.trim()
     line_number = index + 1
-    if line.is_empty() or line.starts_with("#") { continue }
+    if line.is_empty() { continue }
 
-    if line.strip_prefix(">") is some(header) {
+    if line.starts_with("#") {
+      syntax.check_free_text(line, line_number)
+    } else if line.strip_prefix(">") is some(header) {
       name = syntax.record_name(header, line_number)
       if names.has(name) {
         fail SyntaxError { line_number, message: "there's already a motif named {name}" }
