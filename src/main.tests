@@ -100,6 +100,14 @@ test "motifs that can't be used are refused" with scenarios {
   })
 }
 
+test "a FASTA file in place of the motifs is refused without printing its sequence" with scenarios {
+  with_tool(() => {
+    write_file("x.fa", ">chr\n{"ACGT".repeat(1000)}\n")
+    expect run_command("scan x.fa s.fa -r 1")
+      == refusal("x.fa:2: {"CGTA".repeat(10)}... isn't a whole number of up to 64 bits")
+  })
+}
+
 const cutoffs_header = "motif cutoff words_reaching tail exact_tail"
 
 test "the cutoff follows the measured background" with scenarios {
