@@ -1,7 +1,8 @@
 // What motif files and FASTA files have in common: records that begin with a line such as
 // ">name and a description", and errors that name a line.
 
-pub data SyntaxError { line_number: Int, message: Text }
+// A message fits on a line, however long the file's words are.
+pub data SyntaxError { line_number: Int, message: Text } where message.size <= 100
 
 // A header or a comment may say anything, and runs to the next LF. So where line ends are bare CRs,
 // or have been overwritten with zeros, whole records could pass for a part of it. Other control
