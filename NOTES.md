@@ -39,6 +39,7 @@
 - A table's rows may come in any order, with or without brackets. Lines that begin with `#` are ignored.
 - A header or a comment is refused if it has a zero byte, or a CR before its end, since either may hide
   lost records.
+- A complaint about a file quotes only the first 40 bytes of a long word or name.
 - A file with no motifs or no sequences is an error, and so are sequences that have no known letter
   among them all.
 - The background has no pseudocounts.

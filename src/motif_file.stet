@@ -10,7 +10,7 @@
 // begin with #, are ignored.
 import ./dna { Base }
 import ./motif { Column, Motif }
-import ./syntax { SyntaxError }
+import ./syntax { SyntaxError, excerpt }
 
 // A table whose rows are still being read. A row is empty until it has been.
 type Draft { name: Text, line_number: Int, rows: List<List<Int>> = [[], [], [], []] }
@@ -27,7 +27,7 @@ pub fn parse(text: Str) -> List<Motif> {
     } else if line.strip_prefix(">") is some(header) {
       name = syntax.record_name(header, line_number)
       if names.has(name) {
-        fail SyntaxError { line_number, message: "there's already a motif named {name}" }
+        fail SyntaxError { line_number, message: "there's already a motif named {excerpt(name)}" }
       }
 
       names.add(name)
@@ -46,12 +46,15 @@ fn Draft.add_row(edit self, line: Str, line_number: Int) {
   base = dna.letter_of(line[0]).base
     else fail SyntaxError { line_number, message: "a row has to begin with A, C, G or T" }
   if not @rows[Int(base)].is_empty() {
-    fail SyntaxError { line_number, message: "{@name} already has a row for {Char(base.symbol)}" }
+    fail SyntaxError {
+      line_number,
+      message: "{excerpt(@name)} already has a row for {Char(base.symbol)}",
+    }
   }
 
   scores = parse_scores(line[1..].trim(), line_number)
   if @rows.any(row => not row.is_empty() and row.size != scores.size) {
-    fail SyntaxError { line_number, message: "the rows of {@name} have different lengths" }
+    fail SyntaxError { line_number, message: "the rows of {excerpt(@name)} have different lengths" }
   }
 
   @rows[Int(base)] = scores
@@ -64,15 +67,20 @@ fn parse_scores(row: Str, line_number: Int) -> List<Int> {
   }
 
   numbers.words().map(word => {
-    word.to_int()
-      else fail SyntaxError { line_number, message: "{word} isn't a whole number of up to 64 bits" }
+    word.to_int() else fail SyntaxError {
+      line_number,
+      message: "{excerpt(word)} isn't a whole number of up to 64 bits",
+    }
   })
 }
 
 fn Draft.finish(self) -> Motif {
   line_number = @line_number
   if Base.all.first_where(base => @rows[Int(base)].is_empty()) is some(missing) {
-    fail SyntaxError { line_number, message: "{@name} has no row for {Char(missing.symbol)}" }
+    fail SyntaxError {
+      line_number,
+      message: "{excerpt(@name)} has no row for {Char(missing.symbol)}",
+    }
   }
 
   columns: List<Column> = List.filled_by(@rows[0].size, at => {
@@ -80,7 +88,10 @@ fn Draft.finish(self) -> Motif {
   })
 
   if not motif.totals_fit(columns) {
-    fail SyntaxError { line_number, message: "the total scores of {@name} don't fit in 64 bits" }
+    fail SyntaxError {
+      line_number,
+      message: "the total scores of {excerpt(@name)} don't fit in 64 bits",
+    }
   }
 
   Motif { name: @name, columns }

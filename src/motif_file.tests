@@ -55,6 +55,13 @@ test "a damaged table is refused, with its line" {
   expect complaint(">m\nA 1\nC 1\nG 1\nT 1\n>m") == "6: there's already a motif named m"
 }
 
+test "a long name is cut short in every complaint" {
+  name = "é".repeat(500)
+  row = "{Int.max_value()} 1"
+  damage = each("A 1\nA 1", "A 1\nC 1 2", "A 1", ">{name}", "A {row}\nC {row}\nG {row}\nT {row}")
+  expect complaint(">{name}\n{damage}").contains(" {"é".repeat(20)}...")
+}
+
 // A table of two positions, whose other scores are 0.
 fn with_scores(first: Base, first_score: Int, second: Base, second_score: Int) -> Text {
   var text = ">m\n"

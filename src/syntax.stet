@@ -4,6 +4,13 @@
 // A message fits on a line, however long the file's words are.
 pub data SyntaxError { line_number: Int, message: Text } where message.size <= 100
 
+// As much of a word as a message may quote.
+pub fn excerpt(word: Str) -> Text {
+  claim result.size <= 43
+
+  if word.size <= 43 { word } else { "{word.first_bytes(40)}..." }
+}
+
 // A header or a comment may say anything, and runs to the next LF. So where line ends are bare CRs,
 // or have been overwritten with zeros, whole records could pass for a part of it. Other control
 // characters are allowed, since NCBI joins descriptions with Ctrl-A.
