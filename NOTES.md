@@ -10,6 +10,19 @@
 - **Is a score attainable if its words need a letter that the sequences lack?** We say yes: a score
   is attainable if any DNA word has it. Its chance is then 0. The other reading changes some
   cutoffs, but never the matches.
+- **Should a file that may have been cut short be refused?** We accept a last line with no line end,
+  and a header with no letters. So a FASTA file that was cut is scanned as far as it goes, and a table
+  without brackets that was cut inside its last score is read with a wrong one, `-1` for `-12`.
+  Requiring a last line end would catch most cuts, but refuse some files that were written by hand.
+- **Should RNA or protein be refused?** We read it as DNA with many unknown letters, and only `scan`'s
+  skipped windows and `background`'s unknown count show it. We could read U as T, or refuse letters
+  that aren't codes for bases.
+- **Should a file that's named twice be refused?** We count and scan it twice, so it weighs double in
+  the background.
+- **Should a very finely scaled table be refused?** We try it, even if it takes all the memory. A limit
+  on the number of different scores would also refuse tables that a large machine can manage.
+- **Is it a failure if `scan`'s totals can't be written?** We say no. They go to standard error with
+  the line that says there's no cutoff, and it still exits with 0 if those are lost.
 
 ## Rules that must always hold
 
@@ -22,7 +35,8 @@
    other is. So tied scores are always treated alike.
 5. A window with an unknown letter is never scored, and each window is counted either as scored or
    as skipped.
-6. A file that's damaged is refused before any result is printed.
+6. A file that's damaged is refused before any result is printed, unless what's left is itself a sound
+   file, as after most cuts.
 7. Every motif that I give gets its own answer, from all of my files. Once a table is accepted, none
    of its scores overflows.
 

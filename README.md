@@ -41,17 +41,25 @@ match's own strand. `tail` is the chance that a random word scores at least as m
   and a row of whole numbers for each of A, C, G and T. They're used as scores just as they stand, so
   turn a table of counts into scores first.
 - **FASTA** may be a pipe, or `-` for standard input, which is how to read a compressed file. The
-  background is measured from all the files together.
+  background is measured from all the files together. A FASTA file that was cut short looks like a
+  shorter one, so check that `zcat` succeeded too, as `set -o pipefail` does.
 
 It exits with 0 when it has an answer, even one with no cutoff or no match, with 1 for a file that it
-can't use, and with 2 for a wrong command line.
+can't use, and with 2 for a wrong command line. It exits with 101 if the table can't be written, as on
+a full disk, with 102 if it's refused memory, and with 141 if its pipe is closed. The table is then
+incomplete. A line that can't be written to standard error doesn't change the exit code.
 
 ## Time and memory
 
-The sequences are kept in memory, at a byte for each letter. A scan of 3 billion letters with a motif
-of 15 positions took a minute and 2.9 GB. A cutoff's cost grows with the number of different total
-scores. With 15 positions and scores in the hundreds, it takes 7 ms. With 20 positions and scores in
-the tens of thousands, it takes 3 s and 500 MB, so don't scale a table more finely than you need.
+The sequences are kept in memory, at a byte for each letter of a long sequence. A scan of 3 billion
+letters with a motif of 15 positions took a minute and 2.9 GB. The longest line is held a second time
+while it's read. Short sequences take more: about 2 bytes a letter for reads of 150 letters, and 3.5
+for reads of 36.
+
+A cutoff's cost grows with the number of different total scores, and has no limit. With 15 positions
+and scores in the hundreds, it takes 7 ms. With 20 positions and scores in the tens of thousands, it
+takes 3 s and 500 MB. With scores in the millions, 12 positions take 7 s and 3 GB. So don't scale a
+table more finely than you need.
 
 ## What's proved, and what's tested
 
@@ -80,8 +88,10 @@ list of all words ([src/words.stet](src/words.stet)) and the rows that each tabl
 The proofs begin with the tables, letters and rate that the readers return, and end where a chance is
 turned into text. So these are only tested:
 
-- reading the command line, the rate and the files, which includes noticing that a file is damaged
-- which base is which one's complement, and the equal frequencies that `scores` uses with no FASTA
+- reading the command line, the rate and the files, which includes noticing that a file is damaged,
+  and accepting every file that isn't
+- which base each letter stands for, which is its complement, and which strand is printed as `+`
+- the equal frequencies that `scores` uses with no FASTA
 - reducing a fraction to its lowest terms, and rounding it
 - the table that `background` prints, the line about each cutoff on standard error, error messages and
   exit codes
