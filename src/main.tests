@@ -100,6 +100,14 @@ test "motifs that can't be used are refused" with scenarios {
   })
 }
 
+test "a table that's cut inside its last score is refused" with scenarios {
+  with_tool(() => {
+    write_file("m.txt", ">m\nA 1 2\nC 0 0\nG 0 0\nT 3 -1")
+    expect run_command("scores m.txt")
+      == refusal("m.txt:5: the last row has no line end, so the file may be cut short")
+  })
+}
+
 test "a FASTA file in place of the motifs is refused without printing its sequence" with scenarios {
   with_tool(() => {
     write_file("x.fa", ">chr\n{"ACGT".repeat(1000)}\n")
