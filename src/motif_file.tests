@@ -38,6 +38,42 @@ test "tables are read back, with their rows in any order" (tables: List<(Scores,
   expect parse(text) == expected
 }
 
+// How a row is written. A table's rows come in the order of their ranks.
+data RowStyle { rank: u8, has_brackets: Bool, is_padded: Bool, has_cr: Bool, has_comment: Bool }
+
+type ShortScores = List<[i32; 4]> where 1 <= it.size <= 3
+type StyledTables = List<(ShortScores, [RowStyle; 4])> where it.size <= 3
+
+fn row_text(base: Base, columns: [Column], style: RowStyle) -> Text {
+  numbers = columns.map(column => "{column[Int(base)]}").join(" ")
+  scores = if style.has_brackets { "[{numbers}]" } else { numbers }
+  padding = if style.is_padded { " \t" } else { "" }
+  line_end = if style.has_cr { "\r\n" } else { "\n" }
+  comment: Text = if style.has_comment { "{line_end}# See [1] or 2{line_end}" } else { "" }
+  "{padding}{Char(base.symbol)} {scores}{padding}{line_end}{comment}"
+}
+
+test "wherever a file is cut, it's refused, or the tables that are read are whole" (
+  tables: StyledTables,
+) {
+  var text = "", whole = List<Motif>()
+  for number, (scores, styles) in tables {
+    columns: List<Column> = scores.map(column => [column[0], column[1], column[2], column[3]])
+    text.add(">m{number} described\n")
+    for base in Base.all.sorted_by(base => styles[Int(base)].rank) {
+      text.add(row_text(base, columns, styles[Int(base)]))
+    }
+
+    whole.push(Motif { name: "m{number}", columns })
+  }
+
+  expect parse(text) == whole
+  for size in 0..text.size {
+    motifs = parse(text[..size]) catch _ { continue }
+    expect motifs == whole[..motifs.size]
+  }
+}
+
 fn complaint(text: Str) -> Text {
   _ = parse(text) catch e { return "{e.line_number}: {e.message}" }
   "accepted"
