@@ -10,10 +10,6 @@
 - **Is a score attainable if its words need a letter that the sequences lack?** We say yes: a score
   is attainable if any DNA word has it. Its chance is then 0. The other reading changes some
   cutoffs, but never the matches.
-- **Should a file that may have been cut short be refused?** We accept a last line with no line end,
-  and a header with no letters. So a FASTA file that was cut is scanned as far as it goes, and a table
-  without brackets that was cut inside its last score is read with a wrong one, `-1` for `-12`.
-  Requiring a last line end would catch most cuts, but refuse some files that were written by hand.
 - **Should RNA or protein be refused?** We read it as DNA with many unknown letters, and only `scan`'s
   skipped windows and `background`'s unknown count show it. We could read U as T, or refuse letters
   that aren't codes for bases.
@@ -36,7 +32,8 @@
 5. A window with an unknown letter is never scored, and each window is counted either as scored or
    as skipped.
 6. A file that's damaged is refused before any result is printed, unless what's left is itself a sound
-   file, as after most cuts.
+   file. Wherever my motif file is cut, it's either refused, or each table that's read has just the
+   scores that it has in the whole file.
 7. Every motif that I give gets its own answer, from all of my files. Once a table is accepted, none
    of its scores overflows.
 

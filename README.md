@@ -39,10 +39,11 @@ match's own strand. `tail` is the chance that a random word scores at least as m
   `1/10000`. The cutoff is the lowest attainable score whose tail chance is at most that.
 - **MOTIFS** is a file of tables like [examples/motifs.txt](examples/motifs.txt). Each has a `>name`
   and a row of whole numbers for each of A, C, G and T. They're used as scores just as they stand, so
-  turn a table of counts into scores first.
+  turn a table of counts into scores first. A last row with neither a closing bracket nor a final LF
+  is refused, since it may be cut short. A cut between tables can't be noticed.
 - **FASTA** may be a pipe, or `-` for standard input, which is how to read a compressed file. The
-  background is measured from all the files together. A FASTA file that was cut short looks like a
-  shorter one, so check that `zcat` succeeded too, as `set -o pipefail` does.
+  background is measured from all the files together. A FASTA file needs no last line end, and most
+  cuts in one can't be noticed, so check that `zcat` succeeded too, as `set -o pipefail` does.
 
 It exits with 0 when it has an answer, even one with no cutoff or no match, with 1 for a file that it
 can't use, and with 2 for a wrong command line. It exits with 101 if the table can't be written, as on

@@ -95,7 +95,7 @@ test "motifs that can't be used are refused" with scenarios {
     expect run_command("scores x.txt") == refusal("x.txt: there are no motifs")
     write_file("x.txt", [0xff])
     expect run_command("scores x.txt") == refusal("x.txt: the file isn't UTF-8 text")
-    write_file("x.txt", motifs + "\n>next\nA 1")
+    write_file("x.txt", motifs + "\n>next\nA 1\n")
     expect run_command("scores x.txt") == refusal("x.txt:6: next has no row for C")
   })
 }
@@ -122,6 +122,15 @@ test "the cutoff follows the measured background" with scenarios {
   with_tool(() => {
     expect run_command("cutoffs m.txt s.fa --rate 0.245")
       == CommandResult { stdout: tabbed("{cutoffs_header}\nya 3 3 2.412e-01 247/1024") }
+  })
+}
+
+test "a bracketed table and a FASTA file need no last line end" with scenarios {
+  with_tool(() => {
+    write_file("m.txt", ">m\nA [1 2]\nC [0 0]\nG [0 0]\nT [3 -12]")
+    write_file("s.fa", ">s\nACGT")
+    expect run_command("cutoffs m.txt s.fa --rate 1")
+      == CommandResult { stdout: tabbed("{cutoffs_header}\nm -12 16 1.000e+00 1/1") }
   })
 }
 
@@ -312,7 +321,7 @@ test "a table whose totals use all of 64 bits gets an answer" with scenarios {
     edge - s 2 3 - GC {least} 1.000e+00 1/1
     """
   with_tool(() => {
-    write_file("m.txt", ">edge\nA 0 0\nC {most - 1} -1\nG {least + 1} 1\nT 0 0")
+    write_file("m.txt", ">edge\nA 0 0\nC {most - 1} -1\nG {least + 1} 1\nT 0 0\n")
     expect run_command("scan m.txt - -r 1", input: ">s\nCGC").stdout == tabbed(expected)
   })
 }

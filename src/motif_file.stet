@@ -7,7 +7,8 @@
 //     T [  0 -2 ]
 //
 // The rows may come in any order, and the brackets may be left out. Blank lines, and lines that
-// begin with #, are ignored.
+// begin with #, are ignored. A row has to end with a bracket or an LF, since `-12` that's cut short
+// would pass for `-1`.
 import ./dna { Base }
 import ./motif { Column, Motif }
 import ./syntax { SyntaxError, excerpt }
@@ -17,7 +18,8 @@ type Draft { name: Text, line_number: Int, rows: List<List<Int>> = [[], [], [], 
 
 pub fn parse(text: Str) -> List<Motif> {
   var drafts = List<Draft>(), names = Set<Text>()
-  for index, untrimmed in text.trim_prefix("\u{feff}").lines() {
+  lines = text.trim_prefix("\u{feff}").lines()
+  for index, untrimmed in lines {
     line = untrimmed.trim()
     line_number = index + 1
     if line.is_empty() { continue }
@@ -36,6 +38,14 @@ pub fn parse(text: Str) -> List<Motif> {
       edit draft = drafts.last()
         else fail SyntaxError { line_number, message: "expected a header, such as >name" }
       draft.add_row(line, line_number)
+
+      has_line_end = line_number < lines.size or text.ends_with("\n")
+      if not has_line_end and not line.ends_with("]") {
+        fail SyntaxError {
+          line_number,
+          message: "the last row has no line end, so the file may be cut short",
+        }
+      }
     }
   }
 

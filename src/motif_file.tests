@@ -12,6 +12,7 @@ test "tables are read with or without brackets, and with their rows in any order
     g 3
     c 2
     a 1
+
     """
   expected = [
     Motif { name: "first", columns: [[2, -1, -1, 0], [-1, 0, 3, -2]] },
@@ -87,15 +88,27 @@ test "a damaged table is refused, with its line" {
   expect complaint(">m\nA [ ]") == "2: the row has no scores"
   expect complaint(">m\nA 1.5") == "2: 1.5 isn't a whole number of up to 64 bits"
   expect complaint(">m\nA [ 1 2") == "2: [ isn't a whole number of up to 64 bits"
-  expect complaint("\n>m\nA 1\nC 1\nT 1") == "2: m has no row for G"
+  expect complaint("\n>m\nA 1\nC 1\nT 1\n") == "2: m has no row for G"
   expect complaint(">m\nA 1\nC 1\nG 1\nT 1\n>m") == "6: there's already a motif named m"
+}
+
+test "only a row with no closing bracket needs a line end" {
+  start = ">m\nA 1 2\nC 0 0\nG 0 0\nT "
+  for ending in ["3 -12", "3 -12 ", "3 -12\r"] {
+    expect complaint(start + ending)
+      == "5: the last row has no line end, so the file may be cut short"
+  }
+
+  for ending in ["[3 -12]", "[3 -12] \r", "3 -12\n", "3 -12\r\n", "3 -12\n# end", "3 -12\n \t"] {
+    expect parse(start + ending) == [Motif { name: "m", columns: [[1, 0, 0, 3], [2, 0, 0, -12]] }]
+  }
 }
 
 test "a long name is cut short in every complaint" {
   name = "é".repeat(500)
   row = "{Int.max_value()} 1"
   damage = each("A 1\nA 1", "A 1\nC 1 2", "A 1", ">{name}", "A {row}\nC {row}\nG {row}\nT {row}")
-  expect complaint(">{name}\n{damage}").contains(" {"é".repeat(20)}...")
+  expect complaint(">{name}\n{damage}\n").contains(" {"é".repeat(20)}...")
 }
 
 // A table of two positions, whose other scores are 0.
@@ -125,6 +138,6 @@ test "totals may use all of 64 bits, and no more, whichever rows the scores are 
 
 test "a table is refused if only a part of a total overflows" {
   row = each("{Int.max_value()} 1 -1", "1 -1 {Int.min_value()}")
-  expect complaint(">m\nA {row}\nC {row}\nG {row}\nT {row}")
+  expect complaint(">m\nA {row}\nC {row}\nG {row}\nT {row}\n")
     == "1: the total scores of m don't fit in 64 bits"
 }
