@@ -2,23 +2,7 @@
 
 ## Open questions about the spec
 
-- **Which strand does the background describe?** We count both, so A is as likely as T, and C as G.
-  With one strand's counts, a score would have a different chance on each strand, and one cutoff
-  couldn't be right for both.
-- **What is the rate a rate of?** We take it as the chance that one window, read on one strand,
-  matches one motif. It isn't corrected for the number of windows, strands or motifs.
-- **Is a score attainable if its words need a letter that the sequences lack?** We say yes: a score
-  is attainable if any DNA word has it. Its chance is then 0. The other reading changes some
-  cutoffs, but never the matches.
-- **Should RNA or protein be refused?** We read it as DNA with many unknown letters, and only `scan`'s
-  skipped windows and `background`'s unknown count show it. We could read U as T, or refuse letters
-  that aren't codes for bases.
-- **Should a file that's named twice be refused?** We count and scan it twice, so it weighs double in
-  the background.
-- **Should a very finely scaled table be refused?** We try it, even if it takes all the memory. A limit
-  on the number of different scores would also refuse tables that a large machine can manage.
-- **Is it a failure if `scan`'s totals can't be written?** We say no. They go to standard error with
-  the line that says there's no cutoff, and it still exits with 0 if those are lost.
+None.
 
 ## Rules that must always hold
 
@@ -36,12 +20,26 @@
    scores that it has in the whole file.
 7. Every motif that I give gets its own answer, from all of my files. Once a table is accepted, none
    of its scores overflows.
+8. Sound files with different names are all measured and scanned, once each, however many I give.
+9. Writing U for any T in my sequences changes no answer.
 
 ## Other rules that a user would notice
 
+- The background counts both strands, so A is as likely as T, and C as G.
+- The rate is the chance that one window, read on one strand, matches one motif. It isn't corrected
+  for the number of windows, strands or motifs.
+- A score is attainable if any DNA word has it, even one with a letter that the sequences lack. So its
+  chance may be 0.
+- A finely scaled table has no limit, and is tried even if it takes all the memory.
+- A failure to write to standard error doesn't change the exit code, even if `scan`'s totals or the
+  line that says there's no cutoff are lost.
+- If two FASTA arguments are spelled exactly alike, `-` included, every command exits with 2 before it
+  reads any file, and names the first argument that repeats an earlier one.
+- In a sequence, `U` and `u` are T, and are counted and printed as T. Names are left as written, and a
+  table's row that's labelled U is refused.
 - Lower-case letters are scanned and counted like capitals, so soft-masked repeats aren't skipped.
-- In a sequence, any other ASCII letter (U too), `-`, `.` and `*` are unknown. Whitespace is ignored,
-  and anything else, such as a digit, is an error.
+- In a sequence, any other ASCII letter (protein's too), `-`, `.` and `*` are unknown. Whitespace is
+  ignored, and anything else, such as a digit, is an error.
 - A window never spans two sequences. It's counted once, though it's scored on both strands.
 - Overlapping matches are all reported. They're ordered by motif, file, sequence and start, with `+`
   before `-`.
