@@ -44,6 +44,7 @@ match's own strand. `tail` is the chance that a random word scores at least as m
 - **FASTA** may be a pipe, or `-` for standard input, which is how to read a compressed file. The
   background is measured from all the files together. A FASTA file needs no last line end, and most
   cuts in one can't be noticed, so check that `zcat` succeeded too, as `set -o pipefail` does.
+  `U` and `u` in a sequence are read, counted and printed as T.
 
 It exits with 0 when it has an answer, even one with no cutoff or no match, with 1 for a file that it
 can't use, and with 2 for a wrong command line. It exits with 101 if the table can't be written, as on

@@ -16,12 +16,13 @@ pub table Letter | base: Base? {
   unknown        | none
 }
 
+// What a byte of a sequence stands for. RNA has U where DNA has T.
 pub table letter_of(byte: u8) -> Letter {
-  'A' or 'a' => :a
-  'C' or 'c' => :c
-  'G' or 'g' => :g
-  'T' or 't' => :t
-  else       => :unknown
+  'A' or 'a'               => :a
+  'C' or 'c'               => :c
+  'G' or 'g'               => :g
+  'T' or 't' or 'U' or 'u' => :t
+  else                     => :unknown
 }
 
 test "a base is read back from its symbol, in either case" {

@@ -13,7 +13,7 @@ test "a sequence's lines are joined, and may be in either case" {
 }
 
 test "other letters and gaps are unknown, and keep their place" {
-  unknown = each("N", "n", "R", "U", "x", "-", ".", "*")
+  unknown = each("N", "n", "R", "E", "x", "-", ".", "*")
   expect parse(">s\nA{unknown}C") == [Sequence { name: "s", letters: [:a, :unknown, :c] }]
 }
 
@@ -41,7 +41,7 @@ test "every byte is a base, an unknown letter, a space or an error" {
       'A' | 'a' => [:a, :a, :c]
       'C' | 'c' => [:a, :c, :c]
       'G' | 'g' => [:a, :g, :c]
-      'T' | 't' => [:a, :t, :c]
+      'T' | 't' | 'U' | 'u' => [:a, :t, :c]
       'A'..='Z' | 'a'..='z' | '-' | '.' | '*' => [:a, :unknown, :c]
       ' ' | '\t' | '\n' | '\r' | 12 => [:a, :c]
       else => {

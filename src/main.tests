@@ -54,6 +54,21 @@ test "several files have one background" with scenarios {
   })
 }
 
+test "the background counts U as T, and counts a file's copy too" with scenarios {
+  expected = """
+    letter count frequency exact_frequency
+    A 2 3.333e-01 1/3
+    C 2 1.667e-01 1/6
+    G 2 1.667e-01 1/6
+    T 6 3.333e-01 1/3
+    unknown 6 NA NA
+    """
+  with_tool(() => {
+    for name in ["r.fa", "copy.fa"] { write_file(name, ">r\nACGUuT\nNRE\n") }
+    expect run_command("background r.fa copy.fa") == CommandResult { stdout: tabbed(expected) }
+  })
+}
+
 test "sequences that can't be used are refused" with scenarios {
   with_tool(() => {
     expect run_command("background s.fa x.fa") == refusal("x.fa: no such file or folder")
@@ -105,6 +120,13 @@ test "a table that's cut inside its last score is refused" with scenarios {
     write_file("m.txt", ">m\nA 1 2\nC 0 0\nG 0 0\nT 3 -1")
     expect run_command("scores m.txt")
       == refusal("m.txt:5: the last row has no line end, so the file may be cut short")
+  })
+}
+
+test "a row that's labeled U is refused" with scenarios {
+  with_tool(() => {
+    write_file("m.txt", ">m\nA 1\nC 0\nG 0\n{each("U", "u")} 3\n")
+    expect run_command("scores m.txt") == refusal("m.txt:5: a row has to begin with A, C, G or T")
   })
 }
 
@@ -182,6 +204,28 @@ test "a motif with no cutoff has no matches, and its windows are still counted" 
   with_tool(() => {
     expect run_command("scan m.txt s.fa -r 0.1")
       == CommandResult { stdout: tabbed(scan_header), stderr: totals }
+  })
+}
+
+const tg_motif = ">tg\nA 0 0\nC 0 0\nG 0 2\nT 3 0\n"
+
+test "RNA is scanned on both strands and printed with T, and its name is left alone"
+    with scenarios {
+  expected = """
+    {scan_header}
+    tg - UTRu 1 2 + TG 5 6.250e-02 1/16
+    tg - UTRu 3 4 - TG 5 6.250e-02 1/16
+    tg - UTRu 6 7 + TG 5 6.250e-02 1/16
+    """
+  totals = """
+    tg: cutoff 5, with tail chance 6.250e-02
+    tg: matches 3, windows scored 4, windows skipped 2
+
+    """
+  with_tool(() => {
+    write_file("m.txt", tg_motif)
+    expect run_command("scan m.txt - --rate 1/16", input: ">UTRu\nUGcaNug\n")
+      == CommandResult { stdout: tabbed(expected), stderr: totals }
   })
 }
 
@@ -329,7 +373,7 @@ test "a table whose totals use all of 64 bits gets an answer" with scenarios {
 type SmallScore = Int where -2 <= it <= 2
 type SmallTable = List<[SmallScore; 4]> where 1 <= it.size <= 3
 type SmallTables = List<SmallTable> where 1 <= it.size <= 3
-type Spelling = Int where 0 <= it < 9
+type Spelling = Int where 0 <= it < 11
 type SpelledFiles = List<List<List<Spelling>>> where 1 <= it.size <= 3
 type Sixteenths = Int where 0 <= it <= 16
 
@@ -344,7 +388,7 @@ fn tables_of(small_tables: SmallTables) -> List<model.Table> {
 // Each file has to have a sequence, and one of them a letter to measure.
 fn files_of(spelled: SpelledFiles) -> List<model.File> {
   List.filled_by(spelled.size, at => {
-    texts = spelled[at].map(spelling => spelling.map(i => "ACGTacgtN"[i..i + 1]).join(""))
+    texts = spelled[at].map(spelling => spelling.map(i => "ACGTUacgtuN"[i..i + 1]).join(""))
     last: Text = if at == spelled.size - 1 { "T" } else { "" }
     model.File { name: if at == 0 { "-" } else { "f{9 - at}.fa" }, sequences: texts + [last] }
   })

@@ -8,7 +8,7 @@ pub data File { name: Text, sequences: List<Text> }
 data Word { score: Int, weight: Int }
 
 pub fn background(files: [File]) -> CommandResult {
-  written = files.flat_map(file => file.sequences).join("").upper_ascii()
+  written = as_dna(files.flat_map(file => file.sequences).join(""))
   both = both_strands(files)
   known = both.size - both.count("N")
   var stdout = line("letter count frequency exact_frequency")
@@ -60,7 +60,7 @@ pub fn scan(tables: [Table], files: [File], sixteenths: Int) -> CommandResult {
     for file in files {
       for number, sequence in file.sequences {
         for end in width..=sequence.size {
-          window = sequence[end - width..end].upper_ascii()
+          window = as_dna(sequence[end - width..end])
           if window.contains("N") {
             skipped += 1
             continue
@@ -88,8 +88,10 @@ pub fn scan(tables: [Table], files: [File], sixteenths: Int) -> CommandResult {
   CommandResult { stdout, stderr }
 }
 
+fn as_dna(letters: Str) -> Text { letters.upper_ascii().replace("U", "T") }
+
 fn both_strands(files: [File]) -> Text {
-  texts = files.flat_map(file => file.sequences).map(text => text.upper_ascii())
+  texts = files.flat_map(file => file.sequences).map(text => as_dna(text))
   texts.map(text => text + reverse_complement(text)).join("")
 }
 

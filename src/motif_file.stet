@@ -53,7 +53,7 @@ pub fn parse(text: Str) -> List<Motif> {
 }
 
 fn Draft.add_row(edit self, line: Str, line_number: Int) {
-  base = dna.letter_of(line[0]).base
+  base = Base.all.first_where(labeled => labeled.symbol == line[0].upper_ascii())
     else fail SyntaxError { line_number, message: "a row has to begin with A, C, G or T" }
   if not @rows[Int(base)].is_empty() {
     fail SyntaxError {
