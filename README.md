@@ -44,7 +44,9 @@ match's own strand. `tail` is the chance that a random word scores at least as m
 - **FASTA** may be a pipe, or `-` for standard input, which is how to read a compressed file. The
   background is measured from all the files together. A FASTA file needs no last line end, and most
   cuts in one can't be noticed, so check that `zcat` succeeded too, as `set -o pipefail` does.
-  `U` and `u` in a sequence are read, counted and printed as T.
+  `U` and `u` in a sequence are read, counted and printed as T. Two FASTA arguments that are spelled
+  exactly alike, `-` included, are a wrong command line. Other spellings, such as `a.fa` and `./a.fa`,
+  links and copies count as separate files, so each of them adds to the background.
 
 It exits with 0 when it has an answer, even one with no cutoff or no match, with 1 for a file that it
 can't use, and with 2 for a wrong command line. It exits with 101 if the table can't be written, as on

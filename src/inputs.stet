@@ -17,6 +17,35 @@ pub data SequenceFile { name: Text, sequences: List<Sequence> }
 // All of a run's sequences, and what was measured from them together.
 pub data Sample { files: List<SequenceFile>, census: Census, background: Background }
 
+pub spec fn are_distinct(named: [cli.FileOrDash]) -> Bool {
+  every at in 0..named.size { not is_repeat(named, at) }
+}
+
+spec fn is_repeat(named: [cli.FileOrDash], at: Int) -> Bool {
+  at < named.size and any earlier in 0..at { named[earlier].text() == named[at].text() }
+}
+
+// Finds the first name that repeats an earlier one. Only spelling counts, so `./a.fa` isn't `a.fa`.
+pub fn find_repeat(named: [cli.FileOrDash]) -> Size? {
+  claim if result is some(at) {
+    is_repeat(named, at) and every earlier in 0..at { not is_repeat(named, earlier) }
+  } else {
+    are_distinct(named)
+  }
+
+  var seen = Set<Text>()
+  for at, file in named {
+    invariant every name in seen {
+      any earlier in 0..at { named[earlier].text() == name }
+    }
+
+    if seen.has(file.text()) { return at }
+    seen.add(file.text())
+  }
+
+  none
+}
+
 pub fn read_motifs(file: cli.File) -> List<Motif> {
   name = printf.replace_control_chars(file.text())
   text = io.reader(file.path()).read_all().into_text()

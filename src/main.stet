@@ -1,5 +1,6 @@
 import cli
 import io
+import printf
 import system
 import ./background { Background }
 import ./chance { Chance }
@@ -21,6 +22,13 @@ data Limit {
 
 Command is cli.Cli
 Limit is cli.Cli { rate as "-r --rate RATE" }
+
+fn Command.fasta(self) -> [cli.FileOrDash] {
+  match self {
+    :background(fasta) | :cutoffs(_, fasta, _) | :scan(_, fasta, _) => fasta
+    :scores(_, fasta) => fasta
+  }
+}
 
 spec fn was_measured(background: Background, fasta: [cli.FileOrDash]) -> Bool {
   any inputs.read_sample(named) returned sample {
@@ -101,7 +109,17 @@ fn run(command: Command) {
 }
 
 fn main() -> u8 {
+  // No file is read if a FASTA file is named twice.
+  claim before run(command) { inputs.are_distinct(command.fasta()) }
+  claim never uses files except [run]
+
   command = cli.read<Command>("motifcut") catch e { return cli.report(e) }
+  fasta = command.fasta()
+  if inputs.find_repeat(fasta) is some(at) {
+    name = printf.replace_control_chars(fasta[at].text())
+    return io.report(2, "motifcut: {system.unquoted_line(name)} is named twice")
+  }
+
   run(command) catch e {
     message = match e {
       InputError(invalid) => invalid.message

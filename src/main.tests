@@ -355,6 +355,35 @@ test "a file of only unknown letters is scanned, if another has a known one" wit
   })
 }
 
+fn named_twice(name: Str) -> CommandResult {
+  CommandResult { exit_code: 2, stderr: "motifcut: {name} is named twice\n" }
+}
+
+test "a FASTA file that's named twice is refused, before any file is read" with scenarios {
+  with_tool(() => {
+    write_file("m.txt", tg_motif)
+    write_file("a.fa", ">a\nTG\n")
+    write_file("b.fa", ">b\nCA\n")
+    expect run_command("scan m.txt a.fa b.fa a.fa --rate 1/16") == named_twice("a.fa")
+
+    for command in ["background", "scores x.txt", "cutoffs x.txt -r 1", "scan x.txt -r 1"] {
+      expect run_command("{command} - missing.fa -", input: ">s\nACGT\n") == named_twice("-")
+      expect run_command("{command} a.fa b.fa b.fa a.fa") == named_twice("b.fa")
+      expect run_command("{command} 'a b\t.fa' 'a b\t.fa'") == named_twice("a b\u{fffd}.fa")
+    }
+  })
+}
+
+test "names that are spelled differently are separate files, even if they print alike"
+    with scenarios {
+  with_tool(() => {
+    for name in ["a.fa", "A.fa", "a\t.fa", "a\u{1}.fa"] { write_file(name, ">s\nG\n") }
+    for names in ["a.fa ./a.fa", "a.fa A.fa", "'a\t.fa' 'a\u{1}.fa'"] {
+      expect run_command("background {names}").stdout.contains(tabbed("G 2 5.000e-01 1/2"))
+    }
+  })
+}
+
 test "a table whose totals use all of 64 bits gets an answer" with scenarios {
   (most, least) = (Int.max_value(), Int.min_value())
   expected = """
