@@ -66,10 +66,32 @@ pub fn read_sample(named: [cli.FileOrDash]) -> Sample {
     is_census_of(result.census, result.files) and Background.of(result.census) == result.background
   }
 
+  // Each file is read once, in its turn, and no other is.
+  claim before read_sequences(source) {
+    read_sequences.calls.size < named.size and identical(source, named[read_sequences.calls.size])
+  }
+
+  // However many files there are, they're refused only if one of them is, or none has a base.
+  claim if fails {
+    read_sequences failed _
+      or (read_sequences.calls.size == named.size
+        and every read_sequences returned file { has_no_base(file) })
+  }
+
   var files = List<SequenceFile>()
-  for file in named { files.push(read_sequences(file)) }
+  for file in named {
+    invariant every read_sequences returned contents { files.has(contents) }
+
+    files.push(read_sequences(file))
+  }
 
   census = census_of(files)
+  prove every file in files {
+    every base: Base {
+      0 <= count_in(file.sequences, base) <= letter_count(files, base)
+    }
+  }
+
   background = Background.of(census)
     else fail InputError { message: "the sequences have no A, C, G or T to measure" }
   Sample { files, census, background }
@@ -86,6 +108,10 @@ spec fn letter_count(files: [SequenceFile], base: Base?) -> Int {
 
 spec fn count_in(sequences: [Sequence], base: Base?) -> Int {
   sequences.sum(sequence => sequence.letters.count(letter => letter.base == base))
+}
+
+spec fn has_no_base(file: SequenceFile) -> Bool {
+  every base: Base { count_in(file.sequences, base) == 0 }
 }
 
 spec fn is_census_of(census: Census, files: [SequenceFile]) -> Bool {

@@ -40,6 +40,13 @@ spec fn was_measured(background: Background, fasta: [cli.FileOrDash]) -> Bool {
 fn run(command: Command) {
   claim if fails { Console.print never called and io.print_error never called }
 
+  // The FASTA files are read once, and nothing but the reading can refuse a command.
+  claim before inputs.read_sample(named) {
+    named == command.fasta() and inputs.read_sample never called
+  }
+
+  claim if fails { inputs.read_motifs failed _ or inputs.read_sample failed _ }
+
   // The command's report is printed once, and nothing else is.
   claim never uses Console except [
     report.print_background,
@@ -112,6 +119,11 @@ fn main() -> u8 {
   // No file is read if a FASTA file is named twice.
   claim before run(command) { inputs.are_distinct(command.fasta()) }
   claim never uses files except [run]
+
+  // Any other command is run, however many files it names.
+  claim after cli.read<Command> returned command {
+    if inputs.are_distinct(command.fasta()) { run(command) called }
+  }
 
   command = cli.read<Command>("motifcut") catch e { return cli.report(e) }
   fasta = command.fasta()

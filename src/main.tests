@@ -355,6 +355,38 @@ test "a file of only unknown letters is scanned, if another has a known one" wit
   })
 }
 
+test "a genome may come as a file for each chromosome" with scenarios {
+  expected = """
+    {scan_header}
+    tg chr1.fa chr1 1 2 + TG 5 6.250e-02 1/16
+    tg chr6.fa chr6 1 2 - TG 5 6.250e-02 1/16
+    tg chrM.fa chrM 2 3 + TG 5 6.250e-02 1/16
+    """
+  totals = """
+    tg: cutoff 5, with tail chance 6.250e-02
+    tg: matches 3, windows scored 25, windows skipped 1
+
+    """
+  chromosomes = List.filled_by(22, at => "chr{at + 1}") + ["chrX", "chrY", "chrM"]
+  with_tool(() => {
+    write_file("m.txt", tg_motif)
+    for name in chromosomes {
+      letters = match name {
+        "chr1" => "TG"
+        "chr6" => "CA"
+        "chrM" => "NTG"
+        else => "AC"
+      }
+
+      write_file("{name}.fa", ">{name}\n{letters}\n")
+    }
+
+    names = chromosomes.map(name => "{name}.fa").join(" ")
+    expect run_command("scan m.txt {names} --rate 1/16")
+      == CommandResult { stdout: tabbed(expected), stderr: totals }
+  })
+}
+
 fn named_twice(name: Str) -> CommandResult {
   CommandResult { exit_code: 2, stderr: "motifcut: {name} is named twice\n" }
 }
