@@ -113,6 +113,7 @@ pub fn print_matches(motifs: [Motif], sample: Sample, rate: Chance) {
 
   Console.print(matches_header)
   for at, motif in motifs {
+    // No earlier motif's totals were left out.
     invariant every earlier in motifs[..at] { has_printed_totals(earlier, sample, rate) }
 
     // The earlier motifs' rows are all out before this one's begin.
@@ -261,6 +262,7 @@ fn print_rows(
     == rows_of(motif, calibration, file_name, sequence, matches.map(found => found.hit()))
 
   for at, found in matches {
+    // Each earlier match has its row, and nothing else is out.
     invariant io.printed() == rows_of(
       motif,
       calibration,
