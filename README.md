@@ -82,8 +82,11 @@ list of all words ([src/words.stet](src/words.stet)) and the rows that each tabl
 - Each motif's totals are printed, and are right over all the files. The windows with an unknown letter
   are counted as skipped, and the rest as scored.
 - `scores` prints a row for each attainable score of each motif, and `cutoffs` one for each motif.
-- Every FASTA file that's named is read, and the letters of them all are counted. A base's weight in
-  the background is its count plus its complement's.
+- Every FASTA file that's named is read once, and the letters of them all are counted. A base's weight
+  in the background is its count plus its complement's.
+- If two FASTA arguments are spelled alike, no file is read. Otherwise, however many there are, a
+  command line that has been parsed is refused only if reading one of its files fails, or no sequence
+  has a known letter.
 - If a file is refused, no result has been printed.
 - The test for overflow fails a table just when some word's positive scores, or its negative ones, add
   up to more than 64 bits hold. With a table that passes, no score overflows, the search for its cutoff
@@ -92,17 +95,19 @@ list of all words ([src/words.stet](src/words.stet)) and the rows that each tabl
 The proofs begin with the tables, letters and rate that the readers return, and end where a chance is
 turned into text. So these are only tested:
 
-- reading the command line, the rate and the files, which includes noticing that a file is damaged,
-  and accepting every file that isn't
-- which base each letter stands for, which is its complement, and which strand is printed as `+`
+- reading the command line, the rate and the files, which includes noticing that a file is damaged
+  or a table is cut short, and accepting each file that's sound
+- which base each letter stands for, as U does for T, which is its complement, and which strand is
+  printed as `+`
 - the equal frequencies that `scores` uses with no FASTA
 - reducing a fraction to its lowest terms, and rounding it
 - the table that `background` prints, the line about each cutoff on standard error, error messages and
   exit codes
 
 The tests compare all that each command prints with a model that lists every word, on several motifs
-and files. They also check the built program against Python: every match in 40 million letters, and all
-of the half a million rows of a scan in which every window matches.
+and files, with T and U mixed. They cut generated motif files at every byte. They also check the built
+program against Python: every match in 40 million letters, all of the half a million rows of a scan in
+which every window matches, and a run with 5,000 files.
 
 A few things aren't proved not to crash, and are checked at run time instead: the readers, the counts
 of letters, windows and matches, rounding and reducing a fraction, and the stack that multiplying big
