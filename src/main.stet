@@ -119,6 +119,7 @@ fn main() -> u8 {
   // No file is read if a FASTA file is named twice.
   claim before run(command) { inputs.are_distinct(command.fasta()) }
   claim never uses files except [run]
+  claim never uses Stdin except [run]
 
   // Any other command is run, however many files it names.
   claim after cli.read<Command> returned command {
