@@ -20,8 +20,16 @@ None.
    scores that it has in the whole file.
 7. Every motif that I give gets its own answer, from all of my files. Once a table is accepted, none
    of its scores overflows.
-8. Sound files with different names are all measured and scanned, once each, however many I give.
+8. Sound files with different names are all read, once each, however many I give. If I choose no
+   background, each is both measured and scanned. If I choose one, each has just the roles in which I
+   name it, and one that has both is still read once.
 9. Writing U for any T in my sequences changes no answer.
+10. With a background that I choose, a file's rows in `scan` and `tally` are the same whatever other
+    files I scan with it.
+11. `tally` counts just the matches that `scan` prints for the same arguments, and its windows add up
+    to `scan`'s totals.
+12. A file that's only background takes no memory in proportion to its letters, beyond its longest
+    line. `tally` is no slower than `scan`, and its memory doesn't grow with the matches.
 
 ## Other rules that a user would notice
 
@@ -33,8 +41,15 @@ None.
 - A finely scaled table has no limit, and is tried even if it takes all the memory.
 - A failure to write to standard error doesn't change the exit code, even if `scan`'s totals or the
   line that says there's no cutoff are lost.
-- If two FASTA arguments are spelled exactly alike, `-` included, every command exits with 2 before it
-  reads any file, and names the first argument that repeats an earlier one.
+- If two FASTA arguments are spelled exactly alike, `-` included, or two background files are, every
+  command exits with 2 before it reads any file. It names the first that repeats an earlier one in its
+  role, looking at the scanned files first.
+- The motifs are read first, then the scanned files in order, and then the files that are only
+  background. The first one that can't be used is the one that's reported.
+- A background from `--background` is refused if it has no A or T, or no C or G. One with no known
+  letter at all gets the same message, `the background gives some letter no chance`.
+- If `--gc` or `--rate` is given twice, the last one counts.
+- `tally` writes nothing to standard error for a motif that has a cutoff.
 - In a sequence, `U` and `u` are T, and are counted and printed as T. Names are left as written, and a
   table's row that's labelled U is refused.
 - Lower-case letters are scanned and counted like capitals, so soft-masked repeats aren't skipped.
@@ -50,7 +65,7 @@ None.
   lost records.
 - A complaint about a file quotes only the first 40 bytes of a long word or name.
 - A file with no motifs or no sequences is an error, and so are sequences that have no known letter
-  among them all.
+  among them all, unless I choose a background.
 - The background has no pseudocounts.
 - A table is refused if a sum of its scores could overflow 64 bits, and a rate if its exponent is
   beyond 9999 either way.
