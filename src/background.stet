@@ -1,5 +1,5 @@
 // The background model, in which each letter of a word is drawn by itself, with its frequency in
-// the sequences.
+// some sequences, or with one that the user gives.
 import big { Nat }
 import ./chance { Chance }
 import ./distribution { Weights }
@@ -43,6 +43,39 @@ pub fn Background.of(census: Census) -> Background? {
   gc_pairs = u64(census.bases[Int(Base.c)] + census.bases[Int(Base.g)])
   if at_pairs == 0 and gc_pairs == 0 { return none }
   Background { at_pairs, gc_pairs }
+}
+
+const max_share_denominator = 1_000_000_000_000_000
+
+// The share of the letters that are C or G.
+pub data GcShare { numerator: u64, denominator: u64 }
+  where 0 < numerator < denominator <= max_share_denominator
+
+pub GcShare is Shown {
+  fn text(self) -> Text { "{@numerator}/{@denominator}" }
+}
+
+pub GcShare is FromText {
+  misfit = "has to be above 0 and below 1, such as 0.41, with a denominator of at most 10^15"
+
+  fn read(text: Str) -> GcShare? {
+    (top, bottom) = (try Chance.read(text)).lowest_terms()
+    (numerator, denominator) = (try top.to_u64(), try bottom.to_u64())
+    if not (0 < numerator < denominator <= max_share_denominator) { return none }
+    GcShare { numerator, denominator }
+  }
+}
+
+pub fn GcShare.background(self) -> Background {
+  // Out of twice the denominator, C and G each have half of the share, and A and T half of the
+  // rest.
+  claim result.weights().sum() == 2 * @denominator
+  claim every base: Base {
+    result.weights()[Int(base)]
+      == if base is :c | :g { @numerator } else { @denominator - @numerator }
+  }
+
+  Background { at_pairs: @denominator - @numerator, gc_pairs: @numerator }
 }
 
 pub fn Background.weights(self) -> Weights { [@at_pairs, @gc_pairs, @gc_pairs, @at_pairs] }

@@ -12,10 +12,15 @@ pub fn Chance.is_at_most(self, limit: Chance) -> Bool {
   @numerator.mul(limit.denominator).compare(limit.numerator.mul(@denominator)) <= 0
 }
 
+pub fn Chance.lowest_terms(self) -> (Nat, Nat) {
+  common = @numerator.gcd(@denominator)
+  (quotient(@numerator, common), quotient(@denominator, common))
+}
+
 // The fraction in its lowest terms, such as 3/64. Zero is 0/1.
 pub fn Chance.exact(self) -> Text {
-  common = @numerator.gcd(@denominator)
-  "{quotient(@numerator, common)}/{quotient(@denominator, common)}"
+  (numerator, denominator) = @lowest_terms()
+  "{numerator}/{denominator}"
 }
 
 // Four significant digits, such as 4.688e-02, with a half rounded up. This uses no floats, so it

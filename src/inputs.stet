@@ -3,7 +3,7 @@
 import cli
 import io
 import printf
-import ./background { Background, Census }
+import ./background { Background, Census, GcShare }
 import ./dna { Base }
 import ./fasta { Sequence }
 import ./motif { Motif }
@@ -14,7 +14,17 @@ pub data InputError { message: Text }
 
 pub data SequenceFile { name: Text, sequences: List<Sequence> }
 
-// All of a run's sequences, and what was measured from them together.
+// The background that the user chose, if any.
+pub data Choice {
+  gc: GcShare?,  // use a background in which C and G have this share together, such as 0.41
+}
+
+pub Choice is cli.Cli { gc as "--gc SHARE" }
+
+pub fn Choice.is_made(self) -> Bool { @gc is not none }
+
+// The sequences to scan, and their background. `census` counts the letters that the background was
+// measured from, if it was measured.
 pub data Sample { files: List<SequenceFile>, census: Census, background: Background }
 
 pub spec fn are_distinct(named: [cli.FileOrDash]) -> Bool {
@@ -55,15 +65,21 @@ pub fn read_motifs(file: cli.File) -> List<Motif> {
   motifs
 }
 
-pub fn read_sample(named: [cli.FileOrDash]) -> Sample {
-  // Every file that's named is read and kept, in order, and all of them are measured.
+pub fn read_sample(named: [cli.FileOrDash], choice: Choice) -> Sample {
+  // Every file that's named is read and kept, in order.
   claim if succeeds {
     result.files.size == named.size
       and every at in 0..named.size { was_read(named[at], result.files[at]) }
   }
 
+  // All of them are measured, unless a background was chosen.
   claim if succeeds {
-    is_census_of(result.census, result.files) and Background.of(result.census) == result.background
+    if choice.gc is some(share) {
+      result.background == share.background()
+    } else {
+      is_census_of(result.census, result.files)
+        and Background.of(result.census) == result.background
+    }
   }
 
   // Each file is read once, in its turn, and no other is.
@@ -71,10 +87,12 @@ pub fn read_sample(named: [cli.FileOrDash]) -> Sample {
     read_sequences.calls.size < named.size and identical(source, named[read_sequences.calls.size])
   }
 
-  // However many files there are, they're refused only if one of them is, or none has a base.
+  // However many files there are, they're refused only if one of them is, or if they're to be
+  // measured and none has a base.
   claim if fails {
     read_sequences failed _
-      or (read_sequences.calls.size == named.size
+      or (not choice.is_made()
+        and read_sequences.calls.size == named.size
         and every read_sequences returned file { has_no_base(file) })
   }
 
@@ -83,6 +101,10 @@ pub fn read_sample(named: [cli.FileOrDash]) -> Sample {
     invariant every read_sequences returned contents { files.has(contents) }
 
     files.push(read_sequences(file))
+  }
+
+  if choice.gc is some(share) {
+    return Sample { files, census: Census {}, background: share.background() }
   }
 
   census = census_of(files)

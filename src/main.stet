@@ -4,15 +4,19 @@ import printf
 import system
 import ./background { Background }
 import ./chance { Chance }
-import ./inputs { InputError }
+import ./inputs { Choice, InputError }
 import ./report
 
 // Sets exact significance cutoffs for DNA motifs, and scans FASTA files with them.
 type Command =
-  | background(fasta: FastaFiles)  // print the letter frequencies of the sequences
-  | scores(motifs: cli.File, fasta: List<cli.FileOrDash>)  // print each score's words and chance
-  | cutoffs(motifs: cli.File, fasta: FastaFiles, Limit)  // print each motif's cutoff
-  | scan(motifs: cli.File, fasta: FastaFiles, Limit)  // print the matches on both strands
+  // print the letter frequencies of the sequences
+  | background(fasta: FastaFiles)
+  // print each score's words and chance
+  | scores(motifs: cli.File, fasta: List<cli.FileOrDash>, Choice)
+  // print each motif's cutoff
+  | cutoffs(motifs: cli.File, fasta: List<cli.FileOrDash>, Limit, Choice)
+  // print the matches on both strands
+  | scan(motifs: cli.File, fasta: FastaFiles, Limit, Choice)
 
 type FastaFiles = List<cli.FileOrDash> where it.size > 0
 
@@ -25,14 +29,35 @@ Limit is cli.Cli { rate as "-r --rate RATE" }
 
 fn Command.fasta(self) -> [cli.FileOrDash] {
   match self {
-    :background(fasta) | :cutoffs(_, fasta, _) | :scan(_, fasta, _) => fasta
-    :scores(_, fasta) => fasta
+    :background(fasta) | :scan(_, fasta, _, _) => fasta
+    :scores(_, fasta, _) | :cutoffs(_, fasta, _, _) => fasta
   }
 }
 
-spec fn was_measured(background: Background, fasta: [cli.FileOrDash]) -> Bool {
-  any inputs.read_sample(named) returned sample {
-    named == fasta and sample.background == background
+fn Command.choice(self) -> Choice {
+  match self {
+    :background(_) => Choice { gc: none }
+    :scores(_, _, choice) | :cutoffs(_, _, _, choice) | :scan(_, _, _, choice) => choice
+  }
+}
+
+// To `scores` and `cutoffs`, the FASTA arguments are only a background.
+fn Command.misuse(self) -> LogLine? {
+  has_fasta = not @fasta().is_empty()
+  if self is :scores(_, _, _) | :cutoffs(_, _, _, _) and has_fasta and @choice().is_made() {
+    return "a FASTA argument would be ignored, since you chose a background"
+  }
+
+  if self is :cutoffs(_, _, _, _) and not has_fasta and not @choice().is_made() {
+    return "too few arguments for MOTIFS FASTA...: expected at least 2"
+  }
+
+  none
+}
+
+spec fn was_found(background: Background, fasta: [cli.FileOrDash], choice: Choice) -> Bool {
+  any inputs.read_sample(named, chosen) returned sample {
+    named == fasta and chosen == choice and sample.background == background
   }
 }
 
@@ -41,8 +66,8 @@ fn run(command: Command) {
   claim if fails { Console.print never called and io.print_error never called }
 
   // The FASTA files are read once, and nothing but the reading can refuse a command.
-  claim before inputs.read_sample(named) {
-    named == command.fasta() and inputs.read_sample never called
+  claim before inputs.read_sample(named, choice) {
+    named == command.fasta() and choice == command.choice() and inputs.read_sample never called
   }
 
   claim if fails { inputs.read_motifs failed _ or inputs.read_sample failed _ }
@@ -57,9 +82,9 @@ fn run(command: Command) {
   claim if succeeds {
     match command {
       :background(_) => report.print_background.calls.size == 1
-      :scores(_, _) => report.print_scores.calls.size == 1
-      :cutoffs(_, _, _) => report.print_cutoffs.calls.size == 1
-      :scan(_, _, _) => report.print_matches.calls.size == 1
+      :scores(_, _, _) => report.print_scores.calls.size == 1
+      :cutoffs(_, _, _, _) => report.print_cutoffs.calls.size == 1
+      :scan(_, _, _, _) => report.print_matches.calls.size == 1
     }
   }
 
@@ -69,48 +94,48 @@ fn run(command: Command) {
   }
 
   claim before report.print_scores(motifs, background) {
-    command is :scores(motif_file, fasta)
+    command is :scores(motif_file, fasta, choice)
       and inputs.read_motifs(motif_file) returned motifs
-      and if fasta.is_empty() {
+      and if fasta.is_empty() and not choice.is_made() {
         background == Background.uniform()
       } else {
-        was_measured(background, fasta)
+        was_found(background, fasta, choice)
       }
   }
 
   claim before report.print_cutoffs(motifs, background, rate) {
-    command is :cutoffs(motif_file, fasta, limit)
+    command is :cutoffs(motif_file, fasta, limit, choice)
       and inputs.read_motifs(motif_file) returned motifs
-      and was_measured(background, fasta)
+      and was_found(background, fasta, choice)
       and rate == limit.rate
   }
 
   claim before report.print_matches(motifs, sample, rate) {
-    command is :scan(motif_file, fasta, limit)
+    command is :scan(motif_file, fasta, limit, choice)
       and inputs.read_motifs(motif_file) returned motifs
-      and inputs.read_sample(fasta) returned sample
+      and inputs.read_sample(fasta, choice) returned sample
       and rate == limit.rate
   }
 
   match command {
-    :background(fasta) => report.print_background(inputs.read_sample(fasta))
-    :scores(motif_file, fasta) => {
+    :background(fasta) => report.print_background(inputs.read_sample(fasta, command.choice()))
+    :scores(motif_file, fasta, choice) => {
       motifs = inputs.read_motifs(motif_file)
-      background = if fasta.is_empty() {
+      background = if fasta.is_empty() and not choice.is_made() {
         Background.uniform()
       } else {
-        inputs.read_sample(fasta).background
+        inputs.read_sample(fasta, choice).background
       }
 
       report.print_scores(motifs, background)
     }
-    :cutoffs(motif_file, fasta, limit) => {
+    :cutoffs(motif_file, fasta, limit, choice) => {
       motifs = inputs.read_motifs(motif_file)
-      report.print_cutoffs(motifs, inputs.read_sample(fasta).background, limit.rate)
+      report.print_cutoffs(motifs, inputs.read_sample(fasta, choice).background, limit.rate)
     }
-    :scan(motif_file, fasta, limit) => {
+    :scan(motif_file, fasta, limit, choice) => {
       motifs = inputs.read_motifs(motif_file)
-      report.print_matches(motifs, inputs.read_sample(fasta), limit.rate)
+      report.print_matches(motifs, inputs.read_sample(fasta, choice), limit.rate)
     }
   }
 }
@@ -123,10 +148,12 @@ fn main() -> u8 {
 
   // Any other command is run, however many files it names.
   claim after cli.read<Command> returned command {
-    if inputs.are_distinct(command.fasta()) { run(command) called }
+    if command.misuse() is none and inputs.are_distinct(command.fasta()) { run(command) called }
   }
 
   command = cli.read<Command>("motifcut") catch e { return cli.report(e) }
+  if command.misuse() is some(message) { return cli.report(cli.invalid("motifcut", message)) }
+
   fasta = command.fasta()
   if inputs.find_repeat(fasta) is some(at) {
     name = printf.replace_control_chars(fasta[at].text())

@@ -416,6 +416,83 @@ test "names that are spelled differently are separate files, even if they print 
   })
 }
 
+const tc_motif = ">tg\nA 0 0\nC 0 1\nG 1 2\nT 3 0\n"
+const cg_motif = ">cg\nA 0 0\nC 2 0\nG 0 2\nT 0 0\n"
+const flat_motif = ">flat\nA 1\nC 1\nG 1\nT 0\n"
+
+fn misuse(message: Str) -> CommandResult {
+  CommandResult { exit_code: 2, stderr: "motifcut: {message} (see --help)\n" }
+}
+
+test "a share of C and G is a background, however it's written" with scenarios {
+  share = each("0.4", "2/5", "4e-1", "0.400000000000000000000000")
+  expected = """
+    {cutoffs_header}
+    tg 4 2 1.200e-01 3/25
+    cg 4 1 4.000e-02 1/25
+    flat none NA NA NA
+    """
+  with_tool(() => {
+    write_file("m.txt", tc_motif + cg_motif + flat_motif)
+    expect run_command("cutoffs m.txt --gc {share} --rate 0.12") == CommandResult {
+      stdout: tabbed(expected),
+      stderr: "flat: no score meets the rate: the highest, 1, has tail chance 7.000e-01\n",
+    }
+  })
+}
+
+test "a share is above 0 and below 1, and its denominator is at most 10^15" with scenarios {
+  complaint = "has to be above 0 and below 1, such as 0.41, with a denominator of at most 10^15"
+  with_tool(() => {
+    write_file("m.txt", ">c\nA 0\nC 1\nG 0\nT 0\n")
+    for share in ["1e-15", "3/3000000000000000"] {
+      expect run_command("scores m.txt --gc {share}").stdout
+        .contains(tabbed("c 1 1 1 5.000e-16 1/2000000000000000 5.000e-16 1/2000000000000000"))
+    }
+
+    expect run_command("scores m.txt --gc 0.999999999999999").stdout
+      .contains("\t999999999999999/2000000000000000\n")
+
+    for share in ["0", "0/7", "1", "7/7", "1.5", "-0.4", "40%", "1/1000000000000001", "1e-9999"] {
+      expect run_command("scores m.txt --gc {share}") == misuse("--gc {complaint}")
+    }
+  })
+}
+
+test "with a chosen background, scores and cutoffs refuse a FASTA argument" with scenarios {
+  with_tool(() => {
+    write_file("m.txt", tc_motif)
+    write_file("a.fa", ">s\nTGCA\n")
+    for command in ["scores", "cutoffs -r 1"] {
+      expect run_command("{command} m.txt a.fa --gc 0.4")
+        == misuse("a FASTA argument would be ignored, since you chose a background")
+    }
+  })
+}
+
+test "scan always needs a FASTA argument, and cutoffs does if there's no other background"
+    with scenarios {
+  with_tool(() => {
+    for command in ["cutoffs m.txt -r 1", "scan m.txt -r 1", "scan m.txt -r 1 --gc 0.4"] {
+      expect run_command(command)
+        == misuse("too few arguments for MOTIFS FASTA...: expected at least 2")
+    }
+  })
+}
+
+test "with a chosen background, the scanned files needn't have a known letter" with scenarios {
+  totals = """
+    ya: cutoff 4, with tail chance 6.250e-02
+    ya: matches 0, windows scored 0, windows skipped 2
+
+    """
+  with_tool(() => {
+    expect run_command("scan m.txt - -r 0.1 --gc 0.5", input: ">gap\nNNN")
+      == CommandResult { stdout: tabbed(scan_header), stderr: totals }
+    expect run_command("scan m.txt - -r 0.1 --gc 0.5") == refusal("-: there are no sequences")
+  })
+}
+
 test "a table whose totals use all of 64 bits gets an answer" with scenarios {
   (most, least) = (Int.max_value(), Int.min_value())
   expected = """
@@ -471,6 +548,12 @@ fn fasta_text(file: model.File) -> Text {
   text
 }
 
+// The first file is left for standard input.
+fn write_inputs(tables: [model.Table], files: [model.File]) {
+  write_file("m.txt", tables.map(motif => table_text(motif)).join(""))
+  for at in 1..files.size { write_file(files[at].name, fasta_text(files[at])) }
+}
+
 test "every command agrees with a model that lists every word" (
   small_tables: SmallTables,
   spelled: SpelledFiles,
@@ -480,17 +563,50 @@ test "every command agrees with a model that lists every word" (
   files = files_of(spelled)
   names = files.map(file => file.name).join(" ")
   input = fasta_text(files[0])
+  weights = model.measured(files)
   with_tool(() => {
-    write_file("m.txt", tables.map(motif => table_text(motif)).join(""))
-    for at in 1..files.size { write_file(files[at].name, fasta_text(files[at])) }
-
+    write_inputs(tables, files)
     expect run_command("background {names}", input) == model.background(files)
-    expect run_command("scores m.txt {names}", input) == model.scores(tables, files)
+    expect run_command("scores m.txt {names}", input) == model.scores(tables, weights)
     expect run_command("cutoffs m.txt {names} --rate {sixteenths}/16", input)
-      == model.cutoffs(tables, files, sixteenths)
+      == model.cutoffs(tables, weights, sixteenths)
     expect run_command("scan m.txt {names} --rate {sixteenths}/16", input)
-      == model.scan(tables, files, sixteenths)
+      == model.scan(tables, files, weights, sixteenths)
   })
+}
+
+type Twentieths = Int where 0 < it < 20
+
+test "every command agrees with the model under a share of C and G" (
+  small_tables: SmallTables,
+  spelled: SpelledFiles,
+  sixteenths: Sixteenths,
+  twentieths: Twentieths,
+) with scenarios {
+  tables = tables_of(small_tables)
+  files = files_of(spelled)
+  with_tool(() => {
+    write_inputs(tables, files)
+    weights = model.of_gc_share(twentieths)
+    expect_model("--gc {twentieths}/20", weights, tables, files, sixteenths, fasta_text(files[0]))
+  })
+}
+
+// `choice` is the options that choose a background, which should have these weights.
+fn expect_model(
+  choice: Str,
+  weights: model.Weights,
+  tables: [model.Table],
+  scanned: [model.File],
+  sixteenths: Int,
+  input: Str,
+) {
+  names = scanned.map(file => file.name).join(" ")
+  options = "{choice} --rate {sixteenths}/16"
+  expect run_command("scores m.txt {choice}", input) == model.scores(tables, weights)
+  expect run_command("cutoffs m.txt {options}", input) == model.cutoffs(tables, weights, sixteenths)
+  expect run_command("scan m.txt {names} {options}", input)
+    == model.scan(tables, scanned, weights, sixteenths)
 }
 
 type LineEnd = lf | cr_lf | cr
@@ -551,6 +667,8 @@ test "a file is either refused or read in full, whatever its line ends and where
 
     outcome = run_command("scan m.txt s.fa --rate 1")
     is_refused = outcome.exit_code == 1 and outcome.stdout == ""
-    if is_sound or not is_refused { expect outcome == model.scan(tables, [file], 16) }
+    if is_sound or not is_refused {
+      expect outcome == model.scan(tables, [file], model.measured([file]), 16)
+    }
   })
 }

@@ -5,7 +5,19 @@ import server/scenarios { CommandResult }
 pub data Table { name: Text, columns: List<List<Int>> }
 pub data File { name: Text, sequences: List<Text> }
 
+// The chances of A, C, G and T are in these proportions.
+pub type Weights = [Int; 4]
+
 data Word { score: Int, weight: Int }
+
+pub fn measured(files: [File]) -> Weights {
+  both = both_strands(files)
+  [both.count("A"), both.count("C"), both.count("G"), both.count("T")]
+}
+
+pub fn of_gc_share(twentieths: Int) -> Weights {
+  [20 - twentieths, twentieths, twentieths, 20 - twentieths]
+}
 
 pub fn background(files: [File]) -> CommandResult {
   written = as_dna(files.flat_map(file => file.sequences).join(""))
@@ -19,10 +31,10 @@ pub fn background(files: [File]) -> CommandResult {
   CommandResult { stdout: stdout + line("unknown {written.count("N")} NA NA") }
 }
 
-pub fn scores(tables: [Table], files: [File]) -> CommandResult {
+pub fn scores(tables: [Table], weights: Weights) -> CommandResult {
   var stdout = line("motif score words words_reaching chance exact_chance tail exact_tail")
   for motif in tables {
-    words = words_of(motif, files)
+    words = words_of(motif, weights)
     for score in Set.of(words.map(word => word.score)).keys().sorted().reversed() {
       having = words.filter(word => word.score == score)
       counts = "{having.size} {reaching(words, score).size}"
@@ -34,10 +46,10 @@ pub fn scores(tables: [Table], files: [File]) -> CommandResult {
   CommandResult { stdout }
 }
 
-pub fn cutoffs(tables: [Table], files: [File], sixteenths: Int) -> CommandResult {
+pub fn cutoffs(tables: [Table], weights: Weights, sixteenths: Int) -> CommandResult {
   var stdout = line("motif cutoff words_reaching tail exact_tail"), stderr = ""
   for motif in tables {
-    words = words_of(motif, files)
+    words = words_of(motif, weights)
     if cutoff_of(words, sixteenths) is some(score) {
       count = reaching(words, score).size
       stdout.add(line("{motif.name} {score} {count} {tail_cells(words, score)}"))
@@ -50,10 +62,10 @@ pub fn cutoffs(tables: [Table], files: [File], sixteenths: Int) -> CommandResult
   CommandResult { stdout, stderr }
 }
 
-pub fn scan(tables: [Table], files: [File], sixteenths: Int) -> CommandResult {
+pub fn scan(tables: [Table], files: [File], weights: Weights, sixteenths: Int) -> CommandResult {
   var stdout = line("motif file sequence start end strand word score tail exact_tail"), stderr = ""
   for motif in tables {
-    words = words_of(motif, files)
+    words = words_of(motif, weights)
     cutoff = cutoff_of(words, sixteenths)
     width = motif.columns.size
     var matches = 0, scored = 0, skipped = 0
@@ -95,10 +107,9 @@ fn both_strands(files: [File]) -> Text {
   texts.map(text => text + reverse_complement(text)).join("")
 }
 
-fn words_of(motif: Table, files: [File]) -> List<Word> {
-  both = both_strands(files)
+fn words_of(motif: Table, weights: Weights) -> List<Word> {
   all_words(motif.columns.size)
-    .map(word => Word { score: score_of(motif.columns, word), weight: weight_of(both, word) })
+    .map(word => Word { score: score_of(motif.columns, word), weight: weight_of(weights, word) })
 }
 
 fn cutoff_of(words: [Word], sixteenths: Int) -> Int? {
@@ -137,9 +148,9 @@ fn score_of(columns: [List<Int>], word: Str) -> Int {
   score
 }
 
-fn weight_of(both: Str, word: Str) -> Int {
+fn weight_of(weights: Weights, word: Str) -> Int {
   var weight = 1
-  for letter in word.bytes { weight *= both.bytes.count(other => other == letter) }
+  for letter in word.bytes { weight *= weights[index_of(letter)] }
   weight
 }
 
