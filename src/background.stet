@@ -15,9 +15,11 @@ pub fn Census.add(edit self, letters: [Letter]) {
 
   claim @unknown == old @unknown + letters.count(letter => letter.base is none)
 
-  for letter in letters {
-    if letter.base is some(base) { @bases[Int(base)] += 1 } else { @unknown += 1 }
-  }
+  for letter in letters { @add_letter(letter) }
+}
+
+pub fn Census.add_letter(edit self, letter: Letter) {
+  if letter.base is some(base) { @bases[Int(base)] += 1 } else { @unknown += 1 }
 }
 
 // The sum of two bases' counts.

@@ -1,4 +1,5 @@
 // Reads FASTA files, a line at a time.
+import ./background { Census }
 import ./dna { Letter }
 import ./syntax { SyntaxError }
 
@@ -14,13 +15,35 @@ pub fn Parser.add_line(edit self, line: [u8]) {
   if line.strip_prefix(">") is some(header) {
     @sequences.push(Sequence { name: syntax.record_name(header, line_number), letters: [] })
   } else if not line.trim().is_empty() {
-    edit sequence = @sequences.last()
-      else fail SyntaxError { line_number, message: "expected a header, such as >name" }
-    add_letters(edit sequence.letters, line, line_number)
+    edit sequence = @sequences.last() else fail missing_header(line_number)
+    each_letter(line, line_number, letter => sequence.letters.push(letter))
   }
 }
 
 pub fn Parser.finish(take self) -> List<Sequence> { take @sequences }
+
+// Accepts and refuses what a Parser does, but keeps no name or letter, so it can measure a genome.
+pub type Counter { pub readonly census: Census, pub readonly has_sequence: Bool, line_number: Int }
+
+pub fn Counter.new() -> Counter {
+  Counter { census: Census {}, has_sequence: false, line_number: 0 }
+}
+
+pub fn Counter.add_line(edit self, line: [u8]) {
+  @line_number += 1
+  line_number = @line_number
+  if line.strip_prefix(">") is some(header) {
+    _ = syntax.record_name(header, line_number)
+    @has_sequence = true
+  } else if not line.trim().is_empty() {
+    if not @has_sequence { fail missing_header(line_number) }
+    each_letter(line, line_number, letter => @census.add_letter(letter))
+  }
+}
+
+fn missing_header(line_number: Int) -> SyntaxError {
+  SyntaxError { line_number, message: "expected a header, such as >name" }
+}
 
 // A table, since a branch on each byte's base would usually be mispredicted.
 const letter_of_byte: List<Letter> = List.filled_by(256, byte => dna.letter_of(u8(byte)))
@@ -28,10 +51,10 @@ const letter_of_byte: List<Letter> = List.filled_by(256, byte => dna.letter_of(u
 // Besides the alphabet, these are the usual marks for a gap and a stop.
 const letter_bytes = ascii_set_where(byte => byte.is_letter() or byte is '-' | '.' | '*')
 
-fn add_letters(edit letters: List<Letter>, line: [u8], line_number: Int) {
+fn each_letter(line: [u8], line_number: Int, add: fn(Letter)) {
   for column, byte in line {
     if letter_bytes.has(byte) {
-      letters.push(letter_of_byte[byte])
+      add(letter_of_byte[byte])
     } else if not byte.is_space() {
       fail SyntaxError { line_number, message: "column {column + 1} isn't a sequence letter" }
     }

@@ -68,3 +68,40 @@ test "sequences are read back, wherever their lines break" (written: List<List<L
 
   expect parse(text) == expected
 }
+
+const sound_lines: List<Text> = [
+  ">s", "> t described", "ACGT", "a cu\tG", "GGN-*.x", "T", "", " \t",
+]
+
+const damaged_lines: List<Text> = [">", ">s\u{0}", ">s\rACGT", ">a\u{1b}b", " >s", "AC5", "é"]
+
+type LineChoice = Int where 0 <= it < 15
+
+test "a counter refuses the lines that a parser does, and counts the letters that it keeps" (
+  has_header: Bool,
+  is_sound: Bool,
+  choices: List<LineChoice>,
+) {
+  lines = if is_sound { copy sound_lines } else { sound_lines + damaged_lines }
+  var parser = Parser(), counter = Counter()
+  if has_header {
+    parser.add_line(">first")
+    counter.add_line(">first")
+  }
+
+  for choice in choices {
+    line = lines[choice % lines.size]
+    parser.add_line(line) catch e {
+      expect counter.add_line(line) fails e
+      return
+    }
+
+    counter.add_line(line)
+  }
+
+  sequences = parser.finish()
+  letters = sequences.flat_map(sequence => sequence.letters)
+  expect counter.has_sequence == not sequences.is_empty()
+  expect counter.census.bases[..] + [counter.census.unknown]
+    == Letter.all.map(kind => letters.count(letter => letter == kind))
+}
