@@ -22,6 +22,24 @@ pub fn Census.add_letter(edit self, letter: Letter) {
   if letter.base is some(base) { @bases[Int(base)] += 1 } else { @unknown += 1 }
 }
 
+pub fn Census.sum_of(parts: [Census]) -> Census {
+  claim every base: Base {
+    result.bases[Int(base)] == parts.sum(part => part.bases[Int(base)])
+  }
+
+  claim result.unknown == parts.sum(part => part.unknown)
+
+  Census {
+    bases: [
+      parts.sum(part => part.bases[0]),
+      parts.sum(part => part.bases[1]),
+      parts.sum(part => part.bases[2]),
+      parts.sum(part => part.bases[3]),
+    ],
+    unknown: parts.sum(part => part.unknown),
+  }
+}
+
 // The sum of two bases' counts.
 pub type PairCount = u64 where it <= 1 << 57
 
@@ -81,6 +99,12 @@ pub fn GcShare.background(self) -> Background {
 }
 
 pub fn Background.weights(self) -> Weights { [@at_pairs, @gc_pairs, @gc_pairs, @at_pairs] }
+
+pub fn Background.has_every_base(self) -> Bool {
+  claim result == every base: Base { @weights()[Int(base)] > 0 }
+
+  @at_pairs > 0 and @gc_pairs > 0
+}
 
 pub fn Background.frequency(self, base: Base) -> Chance {
   claim result.numerator.value() == @weights()[Int(base)]

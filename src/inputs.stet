@@ -1,5 +1,5 @@
-// Reads the files that the command line names. Each is read once and kept in memory, so it may be
-// a pipe, and the letters that are scanned are always those that were measured.
+// Reads the files that the command line names. Each is read once, so it may be a pipe, even if it's
+// both scanned and measured. A file that's only background is counted as it's read, and isn't kept.
 import cli
 import io
 import printf
@@ -16,12 +16,13 @@ pub data SequenceFile { name: Text, sequences: List<Sequence> }
 
 // The background that the user chose, if any.
 pub data Choice {
+  files: List<cli.FileOrDash>,  // measure the background from this file, and any others given so
   gc: GcShare?,  // use a background in which C and G have this share together, such as 0.41
-}
+} where files.is_empty() or gc is none, "--background and --gc can't both be given"
 
-pub Choice is cli.Cli { gc as "--gc SHARE" }
+pub Choice is cli.Cli { files as "-b --background FASTA", gc as "--gc SHARE" }
 
-pub fn Choice.is_made(self) -> Bool { @gc is not none }
+pub fn Choice.is_made(self) -> Bool { not @files.is_empty() or @gc is not none }
 
 // The sequences to scan, and their background. `census` counts the letters that the background was
 // measured from, if it was measured.
@@ -77,8 +78,8 @@ pub fn read_sample(named: [cli.FileOrDash], choice: Choice) -> Sample {
     if choice.gc is some(share) {
       result.background == share.background()
     } else {
-      is_census_of(result.census, result.files)
-        and Background.of(result.census) == result.background
+      Background.of(result.census) == result.background
+        and (choice.is_made() or is_census_of(result.census, result.files))
     }
   }
 
@@ -91,6 +92,7 @@ pub fn read_sample(named: [cli.FileOrDash], choice: Choice) -> Sample {
   // measured and none has a base.
   claim if fails {
     read_sequences failed _
+      or not choice.files.is_empty()
       or (not choice.is_made()
         and read_sequences.calls.size == named.size
         and every read_sequences returned file { has_no_base(file) })
@@ -107,6 +109,15 @@ pub fn read_sample(named: [cli.FileOrDash], choice: Choice) -> Sample {
     return Sample { files, census: Census {}, background: share.background() }
   }
 
+  if not choice.files.is_empty() {
+    census = Census.sum_of(census_of_each(choice.files, named, files))
+    if Background.of(census) is some(background) and background.has_every_base() {
+      return Sample { files, census, background }
+    }
+
+    fail InputError { message: "the background gives some letter no chance" }
+  }
+
   census = census_of(files)
   prove every file in files {
     every base: Base {
@@ -117,6 +128,29 @@ pub fn read_sample(named: [cli.FileOrDash], choice: Choice) -> Sample {
   background = Background.of(census)
     else fail InputError { message: "the sequences have no A, C, G or T to measure" }
   Sample { files, census, background }
+}
+
+// A file that's scanned too isn't read again. `files` has what was read from those in `scanned`.
+fn census_of_each(
+  chosen: [cli.FileOrDash],
+  scanned: [cli.FileOrDash],
+  files: [SequenceFile],
+) -> List<Census> {
+  require scanned.size == files.size
+
+  var places = Map<Text, Size>()
+  for at, file in scanned { places[file.text()] = at }
+
+  var parts = List<Census>()
+  for file in chosen {
+    if places.get(file.text()) is some(at) {
+      parts.push(census_of(files[at..at + 1]))
+    } else {
+      parts.push(count_letters(file))
+    }
+  }
+
+  parts
 }
 
 spec fn was_read(named: cli.FileOrDash, file: SequenceFile) -> Bool {
@@ -170,13 +204,25 @@ fn read_sequences(file: cli.FileOrDash) -> SequenceFile {
     fail located(name, e)
   }
 
-  // This is what a pipe holds if its writer failed to start.
   sequences = parser.finish()
-  if sequences.is_empty() {
-    fail InputError { message: "{name}: there are no sequences" }
+  if sequences.is_empty() { fail no_sequences(name) }
+  SequenceFile { name, sequences }
+}
+
+fn count_letters(file: cli.FileOrDash) -> Census {
+  name = printf.replace_control_chars(file.text())
+  var counter = fasta.Counter()
+  io.reader_or_stdin(file.path()).each_line(line => counter.add_line(line)) catch SyntaxError(e) {
+    fail located(name, e)
   }
 
-  SequenceFile { name, sequences }
+  if not counter.has_sequence { fail no_sequences(name) }
+  counter.census
+}
+
+// This is what a pipe holds if its writer failed to start.
+fn no_sequences(file_name: Str) -> InputError {
+  InputError { message: "{file_name}: there are no sequences" }
 }
 
 fn located(file_name: Str, e: SyntaxError) -> InputError {

@@ -36,7 +36,7 @@ fn Command.fasta(self) -> [cli.FileOrDash] {
 
 fn Command.choice(self) -> Choice {
   match self {
-    :background(_) => Choice { gc: none }
+    :background(_) => Choice { files: [], gc: none }
     :scores(_, _, choice) | :cutoffs(_, _, _, choice) | :scan(_, _, _, choice) => choice
   }
 }
@@ -53,6 +53,10 @@ fn Command.misuse(self) -> LogLine? {
   }
 
   none
+}
+
+spec fn Command.has_distinct_names(self) -> Bool {
+  inputs.are_distinct(@fasta()) and inputs.are_distinct(@choice().files)
 }
 
 spec fn was_found(background: Background, fasta: [cli.FileOrDash], choice: Choice) -> Bool {
@@ -140,23 +144,26 @@ fn run(command: Command) {
   }
 }
 
+fn repeated_name(named: [cli.FileOrDash]) -> Text? {
+  at = try inputs.find_repeat(named)
+  printf.replace_control_chars(named[at].text())
+}
+
 fn main() -> u8 {
-  // No file is read if a FASTA file is named twice.
-  claim before run(command) { inputs.are_distinct(command.fasta()) }
+  // No file is read if a FASTA file is named twice in one role.
+  claim before run(command) { command.has_distinct_names() }
   claim never uses files except [run]
   claim never uses Stdin except [run]
 
   // Any other command is run, however many files it names.
   claim after cli.read<Command> returned command {
-    if command.misuse() is none and inputs.are_distinct(command.fasta()) { run(command) called }
+    if command.misuse() is none and command.has_distinct_names() { run(command) called }
   }
 
   command = cli.read<Command>("motifcut") catch e { return cli.report(e) }
   if command.misuse() is some(message) { return cli.report(cli.invalid("motifcut", message)) }
 
-  fasta = command.fasta()
-  if inputs.find_repeat(fasta) is some(at) {
-    name = printf.replace_control_chars(fasta[at].text())
+  if (repeated_name(command.fasta()) else repeated_name(command.choice().files)) is some(name) {
     return io.report(2, "motifcut: {system.unquoted_line(name)} is named twice")
   }
 

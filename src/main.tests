@@ -460,11 +460,12 @@ test "a share is above 0 and below 1, and its denominator is at most 10^15" with
 }
 
 test "with a chosen background, scores and cutoffs refuse a FASTA argument" with scenarios {
+  choice = each("--gc 0.4", "-b s.fa", "-b a.fa")
   with_tool(() => {
     write_file("m.txt", tc_motif)
     write_file("a.fa", ">s\nTGCA\n")
     for command in ["scores", "cutoffs -r 1"] {
-      expect run_command("{command} m.txt a.fa --gc 0.4")
+      expect run_command("{command} m.txt a.fa {choice}")
         == misuse("a FASTA argument would be ignored, since you chose a background")
     }
   })
@@ -490,6 +491,82 @@ test "with a chosen background, the scanned files needn't have a known letter" w
     expect run_command("scan m.txt - -r 0.1 --gc 0.5", input: ">gap\nNNN")
       == CommandResult { stdout: tabbed(scan_header), stderr: totals }
     expect run_command("scan m.txt - -r 0.1 --gc 0.5") == refusal("-: there are no sequences")
+  })
+}
+
+test "the background files are measured together, and the scanned file isn't" with scenarios {
+  expected = """
+    {scan_header}
+    tg a.fa s 1 2 + TG 5 4.321e-02 7/162
+    tg a.fa s 3 4 + TC 4 8.642e-02 7/81
+    """
+  with_tool(() => {
+    write_file("m.txt", tc_motif)
+    write_file("a.fa", ">s\nTGTCNTT\n")
+    write_file("b1.fa", ">x\nGGCN\n")
+    write_file("b2.fa", ">y\ncugcA\nG\n")
+    outcome = run_command("scan m.txt a.fa --background b1.fa -b b2.fa --rate 1/8")
+    expect outcome.exit_code == 0 and outcome.stdout == tabbed(expected)
+  })
+}
+
+test "a background that gives some letter no chance is refused" with scenarios {
+  letters = each("AATTN", "cg", "NNN", "")
+  with_tool(() => {
+    write_file("m.txt", tc_motif)
+    write_file("a.fa", ">s\nTGCA\n")
+    write_file("at.fa", ">x\n{letters}\n")
+    for command in ["scores m.txt", "scan m.txt a.fa --rate 1/8", "scan m.txt at.fa -r 1"] {
+      expect run_command("{command} -b at.fa")
+        == refusal("the background gives some letter no chance")
+    }
+  })
+}
+
+test "a letter has a chance if its complement is in any background file" with scenarios {
+  with_tool(() => {
+    write_file("b.fa", ">b\nA")
+    expect run_command("scores m.txt -b b.fa -b -", input: ">g\nG") == run_command("scores m.txt")
+  })
+}
+
+test "a background file is refused like any FASTA file" with scenarios {
+  with_tool(() => {
+    command = "scan m.txt s.fa -r 1 -b s.fa -b"
+    expect run_command("{command} x.fa") == refusal("x.fa: no such file or folder")
+    expect run_command("{command} -") == refusal("-: there are no sequences")
+    expect run_command("{command} -", input: ">s\nAC\n>t\nAC5")
+      == refusal("-:4: column 3 isn't a sequence letter")
+    expect run_command("scan m.txt y.fa -r 1 -b x.fa") == refusal("y.fa: no such file or folder")
+  })
+}
+
+test "only one kind of background may be chosen" with scenarios {
+  with_tool(() => {
+    for command in ["scores m.txt", "cutoffs m.txt -r 1", "scan m.txt s.fa -r 1"] {
+      expect run_command("{command} --gc 0.4 -b s.fa")
+        == misuse("--background and --gc can't both be given")
+    }
+  })
+}
+
+test "a name that's repeated in one role is refused, looking at the scanned files first"
+    with scenarios {
+  with_tool(() => {
+    expect run_command("scan x.txt -r 1 -b b.fa -b b.fa a.fa a.fa") == named_twice("a.fa")
+    expect run_command("scan x.txt -r 1 a.fa a.fa --gc 0.4") == named_twice("a.fa")
+    for command in ["scores x.txt", "cutoffs x.txt -r 1", "scan x.txt - -r 1"] {
+      expect run_command("{command} -b a.fa -b - --background - -b a.fa") == named_twice("-")
+    }
+  })
+}
+
+test "a background file isn't taken for a scanned one whose name prints alike" with scenarios {
+  with_tool(() => {
+    write_file("a\t.fa", ">s\nTAAG\n")
+    write_file("a\u{1}.fa", ">s\nAG\n")
+    expect run_command("scan m.txt 'a\t.fa' -r 1 -b 'a\u{1}.fa'")
+      == run_command("scan m.txt 'a\t.fa' -r 1 --gc 0.5")
   })
 }
 
@@ -589,6 +666,31 @@ test "every command agrees with the model under a share of C and G" (
     write_inputs(tables, files)
     weights = model.of_gc_share(twentieths)
     expect_model("--gc {twentieths}/20", weights, tables, files, sixteenths, fasta_text(files[0]))
+  })
+}
+
+type Role = scanned | background | both
+
+test "every command agrees with the model, whichever files are scanned and which are background" (
+  small_tables: SmallTables,
+  spelled: SpelledFiles,
+  sixteenths: Sixteenths,
+  roles: [Role; 3],
+) with scenarios {
+  tables = tables_of(small_tables)
+  files = files_of(spelled)
+  gap = model.File { name: "gap.fa", sequences: ["NN"] }
+  control = model.File { name: "control.fa", sequences: ["AGG"] }
+  var scanned: List<model.File> = [gap], chosen: List<model.File> = [control]
+  for at, file in files {
+    if roles[at] != :background { scanned.push(file) }
+    if roles[at] != :scanned { chosen.insert(0, file) }
+  }
+
+  choice = chosen.map(file => "-b {file.name}").join(" ")
+  with_tool(() => {
+    write_inputs(tables, files + [gap, control])
+    expect_model(choice, model.measured(chosen), tables, scanned, sixteenths, fasta_text(files[0]))
   })
 }
 
