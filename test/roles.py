@@ -1,0 +1,58 @@
+#!/usr/bin/env python3
+"""Checks what only the built program shows about a chosen background: that a file which is only
+background isn't kept in memory, and that a pipe can have both roles."""
+import os
+import subprocess
+import threading
+
+PROGRAM = os.environ["PROGRAM"]
+
+with open("motif.txt", "w") as file:
+    file.write(">tg\nA 0 0\nC 0 0\nG 0 2\nT 3 0\n")
+with open("a.fa", "w") as file:
+    file.write(">s\nTGAA\n")
+
+
+def scan_with_background(header, piece, count):
+    """Returns what's printed, and the most memory that was used, in MB."""
+    child = subprocess.Popen(
+        [PROGRAM, "scan", "motif.txt", "a.fa", "-b", "-", "--rate", "1/16"],
+        stdin=subprocess.PIPE, stdout=subprocess.PIPE, stderr=subprocess.DEVNULL,
+    )
+    with child.stdin:
+        child.stdin.write(header)
+        for _ in range(count):
+            child.stdin.write(piece)
+    output = child.stdout.read()
+    _, status, usage = os.wait4(child.pid, 0)
+    assert status == 0, status
+    return output, usage.ru_maxrss / 1024
+
+
+# In each background, 40% of the letters are C or G. The large ones have 200 million letters, as one
+# chromosome and as ten million reads.
+line = b"AAACCGGTTT" * 2 + b"\n"
+expected, small = scan_with_background(b">chr\n", line, 1)
+assert expected.endswith(b"\ntg\ta.fa\ts\t1\t2\t+\tTG\t5\t6.000e-02\t3/50\n"), expected
+for header, record in (b">chr\n", line), (b"", b">read\n" + line):
+    output, large = scan_with_background(header, record * 10_000, 1000)
+    assert output == expected, output
+    assert large < small + 20, (small, large)
+
+
+def write_pipe():
+    with open("pipe.fa", "w") as pipe:
+        pipe.write(">s\nTGCA\n")
+
+
+# A second read would wait for a writer that never comes.
+os.mkfifo("pipe.fa")
+threading.Thread(target=write_pipe, daemon=True).start()
+run = subprocess.run(
+    [PROGRAM, "scan", "motif.txt", "pipe.fa", "-b", "pipe.fa", "--rate", "1/16"],
+    capture_output=True, text=True, check=True, timeout=60,
+)
+assert run.stdout.splitlines()[1:] == [
+    "tg\tpipe.fa\ts\t1\t2\t+\tTG\t5\t6.250e-02\t1/16",
+    "tg\tpipe.fa\ts\t3\t4\t-\tTG\t5\t6.250e-02\t1/16",
+], run.stdout
