@@ -1,7 +1,7 @@
 // Probabilities as exact fractions, and how they're read and printed.
 import big { Nat }
 
-// The fraction needn't be in its lowest terms.
+// The fraction needn't be in its lowest terms. `tally` also has two that may be above 1.
 pub data Chance { numerator: Nat, denominator: Nat } where not denominator.is_zero()
 
 pub fn Chance.is_at_most(self, limit: Chance) -> Bool {

@@ -63,6 +63,16 @@ test "a chance has its four digits, however small it is" {
   }
 }
 
+test "a number above 1 has its four digits too, however large it is" {
+  for zeros in 0..200 {
+    for (digits, kept, places) in [(12, "1.200", 1), (10_005, "1.001", 4), (99_995, "1.000", 5)] {
+      numerator = Nat.from_u64(u64(3 * digits)).mul(power_of_ten(zeros))
+      expect Chance { numerator, denominator: Nat.from_u64(3) }.rounded()
+        == "{kept}e+{(zeros + places).zero_pad(2)}"
+    }
+  }
+}
+
 test "rounding stays within half of the last digit" (numerator: u32, rest: u64) {
   denominator = i128(numerator) + rest + 1
   exact = F64(numerator) / F64(denominator)

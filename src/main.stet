@@ -17,6 +17,8 @@ type Command =
   | cutoffs(motifs: cli.File, fasta: List<cli.FileOrDash>, Limit, Choice)
   // print the matches on both strands
   | scan(motifs: cli.File, fasta: FastaFiles, Limit, Choice)
+  // count each file's matches, and those that chance would give
+  | tally(motifs: cli.File, fasta: FastaFiles, Limit, Choice)
 
 type FastaFiles = List<cli.FileOrDash> where it.size > 0
 
@@ -29,7 +31,7 @@ Limit is cli.Cli { rate as "-r --rate RATE" }
 
 fn Command.fasta(self) -> [cli.FileOrDash] {
   match self {
-    :background(fasta) | :scan(_, fasta, _, _) => fasta
+    :background(fasta) | :scan(_, fasta, _, _) | :tally(_, fasta, _, _) => fasta
     :scores(_, fasta, _) | :cutoffs(_, fasta, _, _) => fasta
   }
 }
@@ -37,7 +39,8 @@ fn Command.fasta(self) -> [cli.FileOrDash] {
 fn Command.choice(self) -> Choice {
   match self {
     :background(_) => Choice { files: [], gc: none }
-    :scores(_, _, choice) | :cutoffs(_, _, _, choice) | :scan(_, _, _, choice) => choice
+    :scores(_, _, choice) | :cutoffs(_, _, _, choice) => choice
+    :scan(_, _, _, choice) | :tally(_, _, _, choice) => choice
   }
 }
 
@@ -82,6 +85,7 @@ fn run(command: Command) {
     report.print_scores,
     report.print_cutoffs,
     report.print_matches,
+    report.print_tally,
   ]
   claim if succeeds {
     match command {
@@ -89,6 +93,7 @@ fn run(command: Command) {
       :scores(_, _, _) => report.print_scores.calls.size == 1
       :cutoffs(_, _, _, _) => report.print_cutoffs.calls.size == 1
       :scan(_, _, _, _) => report.print_matches.calls.size == 1
+      :tally(_, _, _, _) => report.print_tally.calls.size == 1
     }
   }
 
@@ -121,6 +126,13 @@ fn run(command: Command) {
       and rate == limit.rate
   }
 
+  claim before report.print_tally(motifs, sample, rate) {
+    command is :tally(motif_file, fasta, limit, choice)
+      and inputs.read_motifs(motif_file) returned motifs
+      and inputs.read_sample(fasta, choice) returned sample
+      and rate == limit.rate
+  }
+
   match command {
     :background(fasta) => report.print_background(inputs.read_sample(fasta, command.choice()))
     :scores(motif_file, fasta, choice) => {
@@ -140,6 +152,10 @@ fn run(command: Command) {
     :scan(motif_file, fasta, limit, choice) => {
       motifs = inputs.read_motifs(motif_file)
       report.print_matches(motifs, inputs.read_sample(fasta, choice), limit.rate)
+    }
+    :tally(motif_file, fasta, limit, choice) => {
+      motifs = inputs.read_motifs(motif_file)
+      report.print_tally(motifs, inputs.read_sample(fasta, choice), limit.rate)
     }
   }
 }

@@ -100,6 +100,41 @@ pub fn scan(tables: [Table], files: [File], weights: Weights, sixteenths: Int) -
   CommandResult { stdout, stderr }
 }
 
+pub fn tally(tables: [Table], files: [File], weights: Weights, sixteenths: Int) -> CommandResult {
+  header = "motif file cutoff sequences sequences_matched scored skipped matches"
+  var stdout = line("{header} expected exact_expected ratio"), stderr = ""
+  for motif in tables {
+    words = words_of(motif, weights)
+    cutoff = cutoff_of(words, sixteenths)
+    for file in files { stdout.add(line(tally_row(motif, words, cutoff, file))) }
+    if cutoff is none { stderr.add("{motif.name}: {verdict(words, none)}\n") }
+  }
+
+  CommandResult { stdout, stderr }
+}
+
+fn tally_row(motif: Table, words: [Word], cutoff: Int?, file: File) -> Text {
+  width = motif.columns.size
+  var matched = 0, matches = 0, scored = 0, skipped = 0
+  for sequence in file.sequences {
+    windows =
+      List.filled_by(max(sequence.size - width + 1, 0), at => as_dna(sequence[at..at + width]))
+    known = windows.filter(window => not window.contains("N"))
+    both = known + known.map(window => reverse_complement(window))
+    found = both.count(word => cutoff is some(lowest) and score_of(motif.columns, word) >= lowest)
+    if found > 0 { matched += 1 }
+    matches += found
+    scored += known.size
+    skipped += windows.size - known.size
+  }
+
+  counts = "{file.sequences.size} {matched} {scored} {skipped} {matches}"
+  score = cutoff else return "{motif.name} {file.name} none {counts} NA NA NA"
+  (top, bottom) = (2 * scored * weight(reaching(words, score)), weight(words))
+  ratio: Text = if top == 0 { "NA" } else { rounded(matches * bottom, top) }
+  "{motif.name} {file.name} {score} {counts} {cells(top, bottom)} {ratio}"
+}
+
 fn as_dna(letters: Str) -> Text { letters.upper_ascii().replace("U", "T") }
 
 fn both_strands(files: [File]) -> Text {
@@ -171,14 +206,19 @@ fn cells(top: Int, bottom: Int) -> Text {
 // Moves the point until there are four digits before it, and rounds what's left.
 fn rounded(top: Int, bottom: Int) -> Text {
   if top == 0 { return "0.000e+00" }
-  var moved = top * 1000, places = 0
-  while moved < bottom * 1000 {
-    moved *= 10
-    places += 1
+  var over = top * 1000, under = bottom, exponent = 0
+  while over < under * 1000 {
+    over *= 10
+    exponent -= 1
   }
 
-  var digits = (2 * moved + bottom) / (2 * bottom)
-  if digits == 10_000 { (digits, places) = (1000, places - 1) }
-  sign = if places == 0 { "+" } else { "-" }
-  "{digits / 1000}.{(digits % 1000).zero_pad(3)}e{sign}{places.zero_pad(2)}"
+  while over >= under * 10_000 {
+    under *= 10
+    exponent += 1
+  }
+
+  var digits = (2 * over + under) / (2 * under)
+  if digits == 10_000 { (digits, exponent) = (1000, exponent + 1) }
+  sign = if exponent < 0 { "-" } else { "+" }
+  "{digits / 1000}.{(digits % 1000).zero_pad(3)}e{sign}{exponent.abs().zero_pad(2)}"
 }

@@ -12,7 +12,7 @@ import ./motif { Motif }
 import ./scan { Findings, Hit, Match }
 import ./words
 
-part rows
+part rows, tally
 
 // No report panics, whatever it's given. The claims leave out the stack that multiplying big
 // numbers needs, rounding a fraction, dividing it by its common factor, and totals beyond 2^63.
@@ -106,7 +106,7 @@ const matches_header = "motif\tfile\tsequence\tstart\tend\tstrand\tword\tscore\t
 
 // The totals for each motif go to standard error, so that the output is only the table.
 pub fn print_matches(motifs: [Motif], sample: Sample, rate: Chance) {
-  claim never panics except ["deep recursion", Chance.rounded, chance.quotient, Progress.add]
+  claim never panics except ["deep recursion", Chance.rounded, chance.quotient, Totals.add]
   claim io.printed()
     == "{matches_header}\n".bytes + motifs.flat_map(motif => motif_rows(motif, sample, rate))
   claim every motif in motifs { has_printed_totals(motif, sample, rate) }
@@ -128,12 +128,12 @@ pub fn print_matches(motifs: [Motif], sample: Sample, rate: Chance) {
 // What's kept while one motif's matches are printed.
 type Progress {
   tails: Map<Int, Text> = Map(),  // Putting a fraction in its lowest terms is slow.
-  matches: Int = 0,
-  scored: Int = 0,
-  skipped: Int = 0,
+  totals: Totals = Totals {},
 }
 
-fn Progress.add(edit self, findings: Findings) {
+type Totals { matches: Int = 0, scored: Int = 0, skipped: Int = 0 }
+
+fn Totals.add(edit self, findings: Findings) {
   @matches += findings.matches.size
   @scored += findings.scored
   @skipped += findings.skipped
@@ -148,7 +148,7 @@ fn print_motif_matches(motif: Motif, sample: Sample, rate: Chance) {
   prove known_calibration(motif, sample.background, rate) == calibration
   for at, file in sample.files {
     invariant every total: Total {
-      progress.count(total)
+      progress.totals.count(total)
         == sample.files[..at].sum(earlier => file_total(total, motif, calibration, earlier))
     }
 
@@ -162,7 +162,7 @@ fn print_motif_matches(motif: Motif, sample: Sample, rate: Chance) {
   prove io.printed() == motif_rows(motif, sample, rate)
 
   io.print_error("{motif.name}: {cutoff_summary(calibration)}")
-  Progress { matches, scored, skipped, .. } = progress
+  Totals { matches, scored, skipped } = progress.totals
   totals = "{motif.name}: matches {matches}, windows scored {scored}, windows skipped {skipped}"
 
   // These steps make the proof much quicker.
@@ -187,14 +187,14 @@ fn print_file_matches(
   claim are_tails_of(progress.tails, calibration)
   claim io.printed() == file_rows(motif, calibration, file)
   claim every total: Total {
-    progress.count(total)
-      == (old progress).count(total) + file_total(total, motif, calibration, file)
+    progress.totals.count(total)
+      == (old progress).totals.count(total) + file_total(total, motif, calibration, file)
   }
 
   for at, sequence in file.sequences {
     invariant every total: Total {
-      progress.count(total)
-        == (old progress).count(total)
+      progress.totals.count(total)
+        == (old progress).totals.count(total)
           + file.sequences[..at].sum(earlier => sequence_total(total, motif, calibration, earlier))
     }
 
@@ -214,8 +214,8 @@ fn print_sequence_matches(
   claim are_tails_of(progress.tails, calibration)
   claim io.printed() == sequence_rows(motif, calibration, file_name, sequence)
   claim every total: Total {
-    progress.count(total)
-      == (old progress).count(total) + sequence_total(total, motif, calibration, sequence)
+    progress.totals.count(total)
+      == (old progress).totals.count(total) + sequence_total(total, motif, calibration, sequence)
   }
 
   columns = motif.columns
@@ -224,8 +224,9 @@ fn print_sequence_matches(
     spec done = scan.windows_in_blocks(columns, letters, block)
 
     invariant every total: Total {
-      progress.count(total)
-        == (old progress).count(total) + total_before(total, motif, calibration, sequence, done)
+      progress.totals.count(total)
+        == (old progress).totals.count(total)
+          + total_before(total, motif, calibration, sequence, done)
     }
 
     invariant are_tails_of(progress.tails, calibration)
@@ -239,7 +240,7 @@ fn print_sequence_matches(
 
     findings = scan.find_in_block(columns, calibration.cutoff, letters, block)
     print_rows(motif, calibration, file_name, sequence, findings.matches, edit progress.tails)
-    progress.add(findings)
+    progress.totals.add(findings)
   }
 }
 

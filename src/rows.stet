@@ -153,7 +153,7 @@ spec fn total_before(
   }
 }
 
-spec fn Progress.count(self, total: Total) -> Int {
+spec fn Totals.count(self, total: Total) -> Int {
   match total {
     :matches => @matches
     :scored => @scored

@@ -1,0 +1,72 @@
+// Prints how many matches each motif has in each file, beside the number that chance would give.
+part of report
+
+const tally_header = "motif\tfile\tcutoff\tsequences\tsequences_matched\tscored\tskipped\tmatches\texpected\texact_expected\tratio"
+
+pub fn print_tally(motifs: [Motif], sample: Sample, rate: Chance) {
+  Console.print(tally_header)
+  for motif in motifs { print_motif_tally(motif, sample, rate) }
+}
+
+fn print_motif_tally(motif: Motif, sample: Sample, rate: Chance) {
+  calibration = cutoff.calibrate(motif, sample.background, rate)
+  for file in sample.files { print_file_tally(motif, calibration, file) }
+
+  if calibration.cutoff is none {
+    io.print_error("{motif.name}: {cutoff_summary(calibration)}")
+  }
+}
+
+fn print_file_tally(motif: Motif, calibration: Calibration, file: SequenceFile) {
+  proved require calibration.chances.covers(motif.columns)
+
+  (totals, matched) = count_file(motif, calibration, file)
+  Totals { matches, scored, skipped } = totals
+  counts = "{file.sequences.size}\t{matched}\t{scored}\t{skipped}\t{matches}"
+  if calibration.cutoff is some(score) {
+    comparison = comparison_cells(matches, scored, calibration.tail_chance(score))
+    Console.print("{motif.name}\t{file.name}\t{score}\t{counts}\t{comparison}")
+  } else {
+    Console.print("{motif.name}\t{file.name}\tnone\t{counts}\tNA\tNA\tNA")
+  }
+}
+
+// Returns the file's totals, and how many of its sequences have a match.
+fn count_file(motif: Motif, calibration: Calibration, file: SequenceFile) -> (Totals, Size) {
+  var totals = Totals {}, matched = 0
+  for sequence in file.sequences {
+    earlier_matches = totals.matches
+    count_sequence(motif, calibration, sequence, edit totals)
+    if totals.matches > earlier_matches { matched += 1 }
+  }
+
+  (totals, matched)
+}
+
+fn count_sequence(motif: Motif, calibration: Calibration, sequence: Sequence, edit totals: Totals) {
+  for block in 0..scan.block_count(motif.columns, sequence.letters) {
+    totals.add(scan.find_in_block(motif.columns, calibration.cutoff, sequence.letters, block))
+  }
+}
+
+// The last three columns of a row.
+fn comparison_cells(matches: Int, scored: Int, tail: Chance) -> Text {
+  require matches >= 0 and scored >= 0
+
+  expected = expected_matches(u64(scored), tail)
+  ratio = ratio_of(u64(matches), expected)?.rounded() else "NA"
+  "{chance_cells(expected)}\t{ratio}"
+}
+
+// Each window is scored on two strands. This is no probability, so it may be above 1.
+fn expected_matches(scored: u64, tail: Chance) -> Chance {
+  Chance { ..tail, numerator: tail.numerator.mul(Nat.from_u64(2 * scored)) }
+}
+
+fn ratio_of(matches: u64, expected: Chance) -> Chance? {
+  if expected.numerator.is_zero() { return none }
+  Chance {
+    numerator: expected.denominator.mul(Nat.from_u64(matches)),
+    denominator: expected.numerator,
+  }
+}
