@@ -15,7 +15,7 @@ import ./words
 part rows, tally
 
 // No report panics, whatever it's given. The claims leave out the stack that multiplying big
-// numbers needs, rounding a fraction, dividing it by its common factor, and totals beyond 2^63.
+// numbers needs, rounding a fraction, dividing it by its common factor, and totals beyond 2^56.
 
 pub fn print_background(sample: Sample) {
   claim never panics except ["deep recursion", Chance.rounded, chance.quotient]
@@ -131,7 +131,7 @@ type Progress {
   totals: Totals = Totals {},
 }
 
-type Totals { matches: Int = 0, scored: Int = 0, skipped: Int = 0 }
+type Totals { matches: Size = 0, scored: Size = 0, skipped: Size = 0 }
 
 fn Totals.add(edit self, findings: Findings) {
   @matches += findings.matches.size

@@ -10,22 +10,35 @@ pub fn print_tally(motifs: [Motif], sample: Sample, rate: Chance) {
 
 fn print_motif_tally(motif: Motif, sample: Sample, rate: Chance) {
   calibration = cutoff.calibrate(motif, sample.background, rate)
-  for file in sample.files { print_file_tally(motif, calibration, file) }
+
+  // The two expected columns, by the number of windows scored. Putting a fraction in its lowest
+  // terms takes longer than scanning a short file, and many short files have few different sizes.
+  var expectations = Map<Size, Text>()
+  for file in sample.files {
+    print_file_tally(motif, calibration, file, edit expectations)
+  }
 
   if calibration.cutoff is none {
     io.print_error("{motif.name}: {cutoff_summary(calibration)}")
   }
 }
 
-fn print_file_tally(motif: Motif, calibration: Calibration, file: SequenceFile) {
+fn print_file_tally(
+  motif: Motif,
+  calibration: Calibration,
+  file: SequenceFile,
+  edit expectations: Map<Size, Text>,
+) {
   proved require calibration.chances.covers(motif.columns)
 
   (totals, matched) = count_file(motif, calibration, file)
   Totals { matches, scored, skipped } = totals
   counts = "{file.sequences.size}\t{matched}\t{scored}\t{skipped}\t{matches}"
   if calibration.cutoff is some(score) {
-    comparison = comparison_cells(matches, scored, calibration.tail_chance(score))
-    Console.print("{motif.name}\t{file.name}\t{score}\t{counts}\t{comparison}")
+    expected = expected_matches(scored, calibration.tail_chance(score))
+    cells = expectations.get_or_insert_by(scored, () => chance_cells(expected))
+    ratio = ratio_cell(matches, expected)
+    Console.print("{motif.name}\t{file.name}\t{score}\t{counts}\t{cells}\t{ratio}")
   } else {
     Console.print("{motif.name}\t{file.name}\tnone\t{counts}\tNA\tNA\tNA")
   }
@@ -49,24 +62,19 @@ fn count_sequence(motif: Motif, calibration: Calibration, sequence: Sequence, ed
   }
 }
 
-// The last three columns of a row.
-fn comparison_cells(matches: Int, scored: Int, tail: Chance) -> Text {
-  require matches >= 0 and scored >= 0
-
-  expected = expected_matches(u64(scored), tail)
-  ratio = ratio_of(u64(matches), expected)?.rounded() else "NA"
-  "{chance_cells(expected)}\t{ratio}"
-}
-
 // Each window is scored on two strands. This is no probability, so it may be above 1.
-fn expected_matches(scored: u64, tail: Chance) -> Chance {
-  Chance { ..tail, numerator: tail.numerator.mul(Nat.from_u64(2 * scored)) }
+fn expected_matches(scored: Size, tail: Chance) -> Chance {
+  Chance { ..tail, numerator: tail.numerator.mul(Nat.from_u64(u64(2 * scored))) }
 }
 
-fn ratio_of(matches: u64, expected: Chance) -> Chance? {
+fn ratio_cell(matches: Size, expected: Chance) -> Text {
+  ratio_of(matches, expected)?.rounded() else "NA"
+}
+
+fn ratio_of(matches: Size, expected: Chance) -> Chance? {
   if expected.numerator.is_zero() { return none }
   Chance {
-    numerator: expected.denominator.mul(Nat.from_u64(matches)),
+    numerator: expected.denominator.mul(Nat.from_u64(u64(matches))),
     denominator: expected.numerator,
   }
 }
