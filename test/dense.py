@@ -1,6 +1,8 @@
 #!/usr/bin/env python3
 """Scans at a rate of 1, so that every window without an unknown letter matches on both strands, and
-checks that all of those half a million rows are printed. The sequences span several blocks."""
+checks that all of those half a million rows are printed. The sequences span several blocks.
+Then it checks that `tally` counts just those rows."""
+import collections
 import itertools
 import os
 import random
@@ -31,6 +33,7 @@ for path, sequences in files.items():
             print(f">s{number}", *lines, sep="\n", file=file)
 
 expected, totals = [], []
+skipped_in = collections.Counter()
 for name, columns in motifs.items():
     scored = skipped = 0
     for path, sequences in files.items():
@@ -40,6 +43,7 @@ for name, columns in motifs.items():
                 window = sequence[start:end]
                 if "N" in window:
                     skipped += 1
+                    skipped_in[name, path] += 1
                     continue
 
                 scored += 1
@@ -59,3 +63,22 @@ rows = [line.rsplit("\t", 2)[0] for line in run.stdout.splitlines()[1:]]
 for row, wanted in itertools.zip_longest(rows, expected):
     assert row == wanted, (row, wanted)
 assert run.stderr.splitlines()[1::2] == totals, run.stderr
+
+# At this rate, chance would give just as many matches as there are.
+matched = collections.defaultdict(list)
+for name, path, sequence, *_ in (row.split("\t") for row in rows):
+    matched[name, path].append(sequence)
+
+run = subprocess.run(
+    [os.environ["PROGRAM"], "tally", "motifs.txt", *files, "--rate", "1"],
+    capture_output=True, text=True, check=True,
+)
+tallies = [line.split("\t") for line in run.stdout.splitlines()[1:]]
+assert [(row[0], row[1]) for row in tallies] == list(itertools.product(motifs, files))
+for name, path, _, *counts, _, exact_expected, ratio in tallies:
+    found = matched[name, path]
+    assert list(map(int, counts)) == [
+        len(files[path]), len(set(found)), len(found) // 2, skipped_in[name, path], len(found)
+    ], (name, path, counts)
+    assert (exact_expected, ratio) == (f"{len(found)}/1", "1.000e+00"), (name, path)
+assert run.stderr == "", run.stderr

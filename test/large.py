@@ -1,6 +1,7 @@
 #!/usr/bin/env python3
 """Pipes 40 million letters through the built program, with a motif whose chances need hundreds of
-bits, and checks with Python's own integers that it prints every match, and nothing else."""
+bits, and checks with Python's own integers that it prints every match, and nothing else.
+Then it checks the row that `tally` prints."""
 import collections
 import decimal
 import os
@@ -105,3 +106,15 @@ scored = len(sequence) - WIDTH + 1 - skipped
 assert run.stderr.startswith(f"wide: cutoff {cutoff},"), run.stderr
 totals = f"wide: matches {len(rows)}, windows scored {scored}, windows skipped {skipped}\n"
 assert run.stderr.endswith(totals), run.stderr
+
+run = subprocess.run(
+    [os.environ["PROGRAM"], "tally", "motif.txt", "-", "--background", "-", "--rate", RATE],
+    input=f">chr\n{sequence}\n", capture_output=True, text=True, check=True,
+)
+_, row = run.stdout.splitlines()
+*counts, rounded_by_chance, exact_by_chance, rounded_ratio = row.split("\t")
+assert counts == list(map(str, ["wide", "-", cutoff, 1, 1, scored, skipped, len(rows)])), counts
+by_chance = 2 * scored * tails[cutoff]
+assert exact_by_chance == f"{by_chance.numerator}/{by_chance.denominator}"
+for rounded, exact in (rounded_by_chance, by_chance), (rounded_ratio, len(rows) / by_chance):
+    assert decimal.Decimal(rounded) == FOUR_DIGITS.divide(exact.numerator, exact.denominator), rounded

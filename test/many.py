@@ -28,3 +28,10 @@ assert counts == {"A": 0, "C": 0, "G": COUNT, "T": COUNT, "unknown": 0}, counts
 assert rows_of("scan", "motif.txt", *paths, "--rate", "1/16") == [
     ["tg", path, "s", "1", "2", "+", "TG", "5", "6.250e-02", "1/16"] for path in paths
 ]
+
+# The background is the first half of the files, and two thirds of those aren't scanned.
+scanned = paths[::3]
+background = [f"--background={path}" for path in paths[: COUNT // 2]]
+assert rows_of("tally", "motif.txt", *scanned, *background, "--rate", "1/16") == [
+    ["tg", path, "5", "1", "1", "1", "0", "1", "1.250e-01", "1/8", "8.000e+00"] for path in scanned
+]

@@ -1,6 +1,6 @@
 #!/usr/bin/env python3
-"""Checks what only the built program shows about a chosen background: that a file which is only
-background isn't kept in memory, and that a pipe can have both roles."""
+"""Checks what only the built program shows: that it keeps neither a file that's only background nor
+the matches that `tally` counts, and that a pipe can be both scanned and measured."""
 import os
 import subprocess
 import threading
@@ -13,10 +13,10 @@ with open("a.fa", "w") as file:
     file.write(">s\nTGAA\n")
 
 
-def scan_with_background(header, piece, count):
+def run_with_input(command, header, piece, count):
     """Returns what's printed, and the most memory that was used, in MB."""
     child = subprocess.Popen(
-        [PROGRAM, "scan", "motif.txt", "a.fa", "-b", "-", "--rate", "1/16"],
+        [PROGRAM, *command.split()],
         stdin=subprocess.PIPE, stdout=subprocess.PIPE, stderr=subprocess.DEVNULL,
     )
     with child.stdin:
@@ -31,13 +31,22 @@ def scan_with_background(header, piece, count):
 
 # In each background, 40% of the letters are C or G. The large ones have 200 million letters, as one
 # chromosome and as ten million reads.
+scan = "scan motif.txt a.fa -b - --rate 1/16"
 line = b"AAACCGGTTT" * 2 + b"\n"
-expected, small = scan_with_background(b">chr\n", line, 1)
+expected, small = run_with_input(scan, b">chr\n", line, 1)
 assert expected.endswith(b"\ntg\ta.fa\ts\t1\t2\t+\tTG\t5\t6.000e-02\t3/50\n"), expected
 for header, record in (b">chr\n", line), (b"", b">read\n" + line):
-    output, large = scan_with_background(header, record * 10_000, 1000)
+    output, large = run_with_input(scan, header, record * 10_000, 1000)
     assert output == expected, output
     assert large < small + 20, (small, large)
+
+# The same 20 million letters have no match at one rate, and 40 million at the other.
+genome = b">chr\n", (b"AAGGT" * 8 + b"\n") * 5000, 100
+output, sparse = run_with_input("tally motif.txt - --rate 0.07", *genome)
+assert b"\t19999999\t0\t0\t" in output, output
+output, dense = run_with_input("tally motif.txt - --rate 1", *genome)
+assert b"\t19999999\t0\t39999998\t" in output, output
+assert dense < sparse + 20, (sparse, dense)
 
 
 def write_pipe():
