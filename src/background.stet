@@ -22,12 +22,14 @@ pub fn Census.add_letter(edit self, letter: Letter) {
   if letter.base is some(base) { @bases[Int(base)] += 1 } else { @unknown += 1 }
 }
 
-pub fn Census.sum_of(parts: [Census]) -> Census {
-  claim every base: Base {
-    result.bases[Int(base)] == parts.sum(part => part.bases[Int(base)])
+pub spec fn Census.is_sum_of(self, parts: [Census]) -> Bool {
+  @unknown == parts.sum(part => part.unknown) and every base: Base {
+    @bases[Int(base)] == parts.sum(part => part.bases[Int(base)])
   }
+}
 
-  claim result.unknown == parts.sum(part => part.unknown)
+pub fn Census.sum_of(parts: [Census]) -> Census {
+  claim result.is_sum_of(parts)
 
   Census {
     bases: [

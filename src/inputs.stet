@@ -83,16 +83,34 @@ pub fn read_sample(named: [cli.FileOrDash], choice: Choice) -> Sample {
     }
   }
 
+  // If files were chosen, just those are measured, and they give every letter a chance.
+  claim if succeeds and not choice.files.is_empty() {
+    result.background.has_every_base()
+      and any census_of_each(chosen, scanned, files) returned parts {
+        identical(chosen, choice.files)
+          and identical(scanned, named)
+          and files == result.files
+          and result.census.is_sum_of(parts)
+      }
+  }
+
   // Each file is read once, in its turn, and no other is.
+  claim never uses files except [read_sequences, census_of_each]
+  claim never uses Stdin except [read_sequences, census_of_each]
+  claim before census_of_each(chosen, scanned, _) {
+    identical(chosen, choice.files) and identical(scanned, named) and census_of_each never called
+  }
+
   claim before read_sequences(source) {
     read_sequences.calls.size < named.size and identical(source, named[read_sequences.calls.size])
   }
 
-  // However many files there are, they're refused only if one of them is, or if they're to be
-  // measured and none has a base.
+  // However many files there are, they're refused only if one of them is, if the chosen ones give a
+  // letter no chance, or if the scanned ones are to be measured and none has a base.
   claim if fails {
     read_sequences failed _
-      or not choice.files.is_empty()
+      or count_letters failed _
+      or (not choice.files.is_empty() and any census_of_each returned parts { lack_a_pair(parts) })
       or (not choice.is_made()
         and read_sequences.calls.size == named.size
         and every read_sequences returned file { has_no_base(file) })
@@ -138,11 +156,36 @@ fn census_of_each(
 ) -> List<Census> {
   require scanned.size == files.size
 
+  claim if succeeds {
+    result.size == chosen.size
+      and every at in 0..chosen.size { was_counted(chosen[at], result[at], scanned, files) }
+  }
+
+  // The files that aren't scanned are read, once each, and no other is.
+  claim never uses files except [count_letters]
+  claim never uses Stdin except [count_letters]
+  claim before count_letters(source) { is_among(source, chosen) and not is_among(source, scanned) }
+  claim if succeeds {
+    count_letters.calls.size == chosen.count(file => not is_among(file, scanned))
+  }
+
+  claim if fails { count_letters failed _ }
+
   var places = Map<Text, Size>()
-  for at, file in scanned { places[file.text()] = at }
+  for at, file in scanned {
+    invariant every name, place in places { place < at and scanned[place].text() == name }
+    invariant every earlier in 0..at { places.has(scanned[earlier].text()) }
+
+    places[file.text()] = at
+  }
 
   var parts = List<Census>()
-  for file in chosen {
+  for done, file in chosen {
+    invariant parts.size == done
+    invariant every at in 0..done { was_counted(chosen[at], parts[at], scanned, files) }
+    invariant count_letters.calls.size
+      == chosen[..done].count(earlier => not is_among(earlier, scanned))
+
     if places.get(file.text()) is some(at) {
       parts.push(census_of(files[at..at + 1]))
     } else {
@@ -151,6 +194,30 @@ fn census_of_each(
   }
 
   parts
+}
+
+spec fn is_among(file: cli.FileOrDash, named: [cli.FileOrDash]) -> Bool {
+  any at in 0..named.size { named[at].text() == file.text() }
+}
+
+// Whether this is the census of what was read under that name, in either role.
+spec fn was_counted(
+  named: cli.FileOrDash,
+  census: Census,
+  scanned: [cli.FileOrDash],
+  files: [SequenceFile],
+) -> Bool {
+  (any count_letters(source) returned counted { identical(source, named) and counted == census })
+    or any at in 0..min(scanned.size, files.size) {
+      scanned[at].text() == named.text() and is_census_of(census, files[at..at + 1])
+    }
+}
+
+spec fn lack_a_pair(parts: [Census]) -> Bool {
+  any base: Base {
+    parts.sum(part => part.bases[Int(base)]) + parts.sum(part => part.bases[Int(base.complement)])
+      == 0
+  }
 }
 
 spec fn was_read(named: cli.FileOrDash, file: SequenceFile) -> Bool {
