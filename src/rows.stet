@@ -166,3 +166,67 @@ spec fn are_tails_of(tails: Map<Int, Text>, calibration: Calibration) -> Bool {
     calibration.chances.has(score) and known_tail(calibration, score) == cells
   }
 }
+
+fn known_expectation(calibration: Calibration, score: Int, scored: Size) -> Text? {
+  proved require calibration.chances.has(score)
+
+  chance_cells(expected_matches(scored, calibration.tail_chance(score)))
+}
+
+fn known_ratio(calibration: Calibration, score: Int, scored: Size, matches: Size) -> Text? {
+  proved require calibration.chances.has(score)
+
+  ratio_cell(matches, expected_matches(scored, calibration.tail_chance(score)))
+}
+
+spec fn tally_rows(motif: Motif, sample: Sample, rate: Chance) -> [u8] {
+  opaque
+  calibration = known_calibration(motif, sample.background, rate) else return []
+  sample.files.flat_map(file => tally_row(motif, calibration, file))
+}
+
+// The three totals are the very terms that `totals_line` adds up for `scan`.
+spec fn tally_row(motif: Motif, calibration: Calibration, file: SequenceFile) -> [u8] {
+  opaque
+  matches = file_total(:matches, motif, calibration, file)
+  scored = file_total(:scored, motif, calibration, file)
+  skipped = file_total(:skipped, motif, calibration, file)
+  matched = matched_count(motif, calibration, file.sequences)
+  counts = "{file.sequences.size}\t{matched}\t{scored}\t{skipped}\t{matches}"
+  score =
+    calibration.cutoff else return "{motif.name}\t{file.name}\tnone\t{counts}\tNA\tNA\tNA\n".bytes
+  if not calibration.chances.has(score) { return [] }
+  if not (0 <= scored <= 1 << 56 and 0 <= matches <= 1 << 56) { return [] }
+  expected = known_expectation(calibration, score, scored) else return []
+  ratio = known_ratio(calibration, score, scored, matches) else return []
+  "{motif.name}\t{file.name}\t{score}\t{counts}\t{expected}\t{ratio}\n".bytes
+}
+
+spec fn matched_count(motif: Motif, calibration: Calibration, sequences: [Sequence]) -> Int {
+  sequences.count(sequence => sequence_total(:matches, motif, calibration, sequence) > 0)
+}
+
+spec fn are_expectations_of(expectations: Map<Size, Text>, calibration: Calibration) -> Bool {
+  every scored, cells in expectations {
+    calibration.cutoff is some(score)
+      and calibration.chances.has(score)
+      and known_expectation(calibration, score, scored) == cells
+  }
+}
+
+// Under one background, files that are scanned together have the rows that they have apart.
+pub proof fn files_keep_their_rows(
+  motif: Motif,
+  rate: Chance,
+  first: Sample,
+  second: Sample,
+  both: Sample,
+) {
+  require first.background == both.background and second.background == both.background
+  require both.files == first.files + second.files
+
+  claim motif_rows(motif, both, rate)
+    == motif_rows(motif, first, rate) + motif_rows(motif, second, rate)
+  claim tally_rows(motif, both, rate)
+    == tally_rows(motif, first, rate) + tally_rows(motif, second, rate)
+}

@@ -4,17 +4,34 @@ part of report
 const tally_header = "motif\tfile\tcutoff\tsequences\tsequences_matched\tscored\tskipped\tmatches\texpected\texact_expected\tratio"
 
 pub fn print_tally(motifs: [Motif], sample: Sample, rate: Chance) {
+  claim never panics except ["deep recursion", Chance.rounded, chance.quotient, Totals.add]
+  claim io.printed()
+    == "{tally_header}\n".bytes + motifs.flat_map(motif => tally_rows(motif, sample, rate))
+
   Console.print(tally_header)
-  for motif in motifs { print_motif_tally(motif, sample, rate) }
+  for at, motif in motifs {
+    invariant io.printed()
+      == "{tally_header}\n".bytes
+        + motifs[..at].flat_map(earlier => tally_rows(earlier, sample, rate))
+
+    print_motif_tally(motif, sample, rate)
+  }
 }
 
 fn print_motif_tally(motif: Motif, sample: Sample, rate: Chance) {
+  claim io.printed() == tally_rows(motif, sample, rate)
+
   calibration = cutoff.calibrate(motif, sample.background, rate)
+  prove known_calibration(motif, sample.background, rate) == calibration
 
   // The two expected columns, by the number of windows scored. Putting a fraction in its lowest
   // terms takes longer than scanning a short file, and many short files have few different sizes.
   var expectations = Map<Size, Text>()
-  for file in sample.files {
+  for at, file in sample.files {
+    invariant are_expectations_of(expectations, calibration)
+    invariant io.printed()
+      == sample.files[..at].flat_map(earlier => tally_row(motif, calibration, earlier))
+
     print_file_tally(motif, calibration, file, edit expectations)
   }
 
@@ -29,7 +46,10 @@ fn print_file_tally(
   file: SequenceFile,
   edit expectations: Map<Size, Text>,
 ) {
-  proved require calibration.chances.covers(motif.columns)
+  proved require if calibration.cutoff is some(score) { calibration.chances.has(score) }
+  proved require are_expectations_of(expectations, calibration)
+  claim are_expectations_of(expectations, calibration)
+  claim io.printed() == tally_row(motif, calibration, file)
 
   (totals, matched) = count_file(motif, calibration, file)
   Totals { matches, scored, skipped } = totals
@@ -46,8 +66,21 @@ fn print_file_tally(
 
 // Returns the file's totals, and how many of its sequences have a match.
 fn count_file(motif: Motif, calibration: Calibration, file: SequenceFile) -> (Totals, Size) {
+  claim every total: Total {
+    result.0.count(total) == file_total(total, motif, calibration, file)
+  }
+
+  claim result.1 == matched_count(motif, calibration, file.sequences)
+
   var totals = Totals {}, matched = 0
-  for sequence in file.sequences {
+  for at, sequence in file.sequences {
+    invariant every total: Total {
+      totals.count(total)
+        == file.sequences[..at].sum(earlier => sequence_total(total, motif, calibration, earlier))
+    }
+
+    invariant matched == matched_count(motif, calibration, file.sequences[..at])
+
     earlier_matches = totals.matches
     count_sequence(motif, calibration, sequence, edit totals)
     if totals.matches > earlier_matches { matched += 1 }
@@ -57,13 +90,28 @@ fn count_file(motif: Motif, calibration: Calibration, file: SequenceFile) -> (To
 }
 
 fn count_sequence(motif: Motif, calibration: Calibration, sequence: Sequence, edit totals: Totals) {
+  claim every total: Total {
+    totals.count(total)
+      == (old totals).count(total) + sequence_total(total, motif, calibration, sequence)
+  }
+
   for block in 0..scan.block_count(motif.columns, sequence.letters) {
+    spec done = scan.windows_in_blocks(motif.columns, sequence.letters, block)
+
+    invariant every total: Total {
+      totals.count(total)
+        == (old totals).count(total) + total_before(total, motif, calibration, sequence, done)
+    }
+
     totals.add(scan.find_in_block(motif.columns, calibration.cutoff, sequence.letters, block))
   }
 }
 
 // Each window is scored on two strands. This is no probability, so it may be above 1.
 fn expected_matches(scored: Size, tail: Chance) -> Chance {
+  claim result.numerator.value() == 2 * scored * tail.numerator.value()
+  claim result.denominator == tail.denominator
+
   Chance { ..tail, numerator: tail.numerator.mul(Nat.from_u64(u64(2 * scored))) }
 }
 
@@ -72,6 +120,12 @@ fn ratio_cell(matches: Size, expected: Chance) -> Text {
 }
 
 fn ratio_of(matches: Size, expected: Chance) -> Chance? {
+  claim (result is none) == (expected.numerator.value() == 0)
+  claim if result is some(ratio) {
+    ratio.numerator.value() * expected.numerator.value()
+      == matches * ratio.denominator.value() * expected.denominator.value()
+  }
+
   if expected.numerator.is_zero() { return none }
   Chance {
     numerator: expected.denominator.mul(Nat.from_u64(u64(matches))),
