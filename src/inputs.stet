@@ -22,7 +22,11 @@ pub data Choice {
 
 pub Choice is cli.Cli { files as "-b --background FASTA", gc as "--gc SHARE" }
 
-pub fn Choice.is_made(self) -> Bool { not @files.is_empty() or @gc is not none }
+pub fn Choice.is_made(self) -> Bool {
+  claim result == (self != Choice { files: [], gc: none })
+
+  not @files.is_empty() or @gc is not none
+}
 
 // The sequences to scan, and their background. `census` counts the letters that the background was
 // measured from, if it was measured.
@@ -97,12 +101,12 @@ pub fn read_sample(named: [cli.FileOrDash], choice: Choice) -> Sample {
   // Each file is read once, in its turn, and no other is.
   claim never uses files except [read_sequences, census_of_each]
   claim never uses Stdin except [read_sequences, census_of_each]
-  claim before census_of_each(chosen, scanned, _) {
-    identical(chosen, choice.files) and identical(scanned, named) and census_of_each never called
-  }
-
   claim before read_sequences(source) {
     read_sequences.calls.size < named.size and identical(source, named[read_sequences.calls.size])
+  }
+
+  claim before census_of_each(chosen, scanned, _) {
+    identical(chosen, choice.files) and identical(scanned, named) and census_of_each never called
   }
 
   // However many files there are, they're refused only if one of them is, if the chosen ones give a

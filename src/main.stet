@@ -46,6 +46,12 @@ fn Command.choice(self) -> Choice {
 
 // To `scores` and `cutoffs`, the FASTA arguments are only a background.
 fn Command.misuse(self) -> LogLine? {
+  claim (result is none) == match self {
+    :background(_) | :scan(_, _, _, _) | :tally(_, _, _, _) => true
+    :scores(_, fasta, choice) => fasta.is_empty() or not choice.is_made()
+    :cutoffs(_, fasta, _, choice) => fasta.is_empty() == choice.is_made()
+  }
+
   has_fasta = not @fasta().is_empty()
   if self is :scores(_, _, _) | :cutoffs(_, _, _, _) and has_fasta and @choice().is_made() {
     return "a FASTA argument would be ignored, since you chose a background"
@@ -99,7 +105,9 @@ fn run(command: Command) {
 
   // Each report is given all that was read from the files that were named, and the rate as given.
   claim before report.print_background(sample) {
-    command is :background(fasta) and inputs.read_sample(fasta) returned sample
+    command is :background(fasta)
+      and not command.choice().is_made()
+      and inputs.read_sample(fasta) returned sample
   }
 
   claim before report.print_scores(motifs, background) {
@@ -166,8 +174,8 @@ fn repeated_name(named: [cli.FileOrDash]) -> Text? {
 }
 
 fn main() -> u8 {
-  // No file is read if a FASTA file is named twice in one role.
-  claim before run(command) { command.has_distinct_names() }
+  // No file is read if a FASTA file is named twice in one role, or would be ignored.
+  claim before run(command) { command.misuse() is none and command.has_distinct_names() }
   claim never uses files except [run]
   claim never uses Stdin except [run]
 
