@@ -186,6 +186,8 @@ fn census_of_each(
   var parts = List<Census>()
   for done, file in chosen {
     invariant parts.size == done
+
+    // Each earlier file has its own census, whether or not it's scanned too.
     invariant every at in 0..done { was_counted(chosen[at], parts[at], scanned, files) }
     invariant count_letters.calls.size
       == chosen[..done].count(earlier => not is_among(earlier, scanned))

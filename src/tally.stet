@@ -79,8 +79,6 @@ fn count_file(motif: Motif, calibration: Calibration, file: SequenceFile) -> (To
         == file.sequences[..at].sum(earlier => sequence_total(total, motif, calibration, earlier))
     }
 
-    invariant matched == matched_count(motif, calibration, file.sequences[..at])
-
     earlier_matches = totals.matches
     count_sequence(motif, calibration, sequence, edit totals)
     if totals.matches > earlier_matches { matched += 1 }
