@@ -31,9 +31,10 @@ match's own strand. `tail` is the chance that a random word scores at least as m
 | Command | Prints |
 |-|-|
 | `background FASTA...` | each letter's count in the files, and its frequency on both strands together |
-| `scores MOTIFS [FASTA...]` | for each attainable score, how many words have it and reach it, and the chances of both. With no FASTA, all four letters are equally likely |
+| `scores MOTIFS [FASTA...]` | for each attainable score, how many words have it and reach it, and the chances of both. With no FASTA and no chosen background, all four letters are equally likely |
 | `cutoffs MOTIFS FASTA... --rate RATE` | each motif's cutoff, or `none` |
 | `scan MOTIFS FASTA... --rate RATE` | the matches |
+| `tally MOTIFS FASTA... --rate RATE` | each motif's matches in each file, beside the number that chance would give |
 
 - **RATE** is the tolerable chance of a match in one window on one strand, as in `0.0001`, `1e-4` or
   `1/10000`. The cutoff is the lowest attainable score whose tail chance is at most that.
@@ -41,21 +42,69 @@ match's own strand. `tail` is the chance that a random word scores at least as m
   and a row of whole numbers for each of A, C, G and T. They're used as scores just as they stand, so
   turn a table of counts into scores first. A last row with neither a closing bracket nor a final LF
   is refused, since it may be cut short. A cut between tables can't be noticed.
-- **FASTA** may be a pipe, or `-` for standard input, which is how to read a compressed file. The
-  background is measured from all the files together. A FASTA file needs no last line end, and most
-  cuts in one can't be noticed, so check that `zcat` succeeded too, as `set -o pipefail` does.
-  `U` and `u` in a sequence are read, counted and printed as T. Two FASTA arguments that are spelled
-  exactly alike, `-` included, are a wrong command line. Other spellings, such as `a.fa` and `./a.fa`,
-  links and copies count as separate files, so each of them adds to the background.
+- **FASTA** may be a pipe, or `-` for standard input, which is how to read a compressed file. Unless
+  you choose a background, it's measured from all the files together. A FASTA file needs no last line
+  end, and most cuts in one can't be noticed, so check that `zcat` succeeded too, as `set -o pipefail`
+  does. `U` and `u` in a sequence are read, counted and printed as T. Two FASTA arguments that are
+  spelled exactly alike, `-` included, are a wrong command line. Other spellings, such as `a.fa` and
+  `./a.fa`, links and copies count as separate files.
 
 It exits with 0 when it has an answer, even one with no cutoff or no match, with 1 for a file that it
 can't use, and with 2 for a wrong command line. It exits with 101 if the table can't be written, as on
 a full disk, with 102 if it's refused memory, and with 141 if its pipe is closed. The table is then
 incomplete. A line that can't be written to standard error doesn't change the exit code.
 
+## Choosing a background
+
+`scores`, `cutoffs`, `scan` and `tally` take one of these, but not both:
+
+- `--background FASTA`, or `-b`, which may be repeated, measures the background from those files
+  together and no others. They're refused if they give some letter no chance, which is when they have
+  no A or T, or no C or G.
+- `--gc SHARE` gives C and G half of SHARE each, and A and T half of the rest. It's written like a
+  rate, and has to be above 0 and below 1, with a denominator of at most 10^15 in lowest terms.
+
+A file's rows then don't depend on which other files you scan. `scores` and `cutoffs` then take no FASTA
+argument, and the scanned files needn't have any known letter. A name may be both scanned and
+background, even a pipe or `-`, and is read once if it's spelled alike in both. It can't be given twice
+in one role.
+
+## Comparing sets of sequences
+
+Still in examples/, this compares the promoters with some controls, under the controls' background:
+
+    ../tmp/motifcut tally motifs.txt promoters.fa controls.fa --background controls.fa --rate 0.001
+
+    motif  file          cutoff  sequences  sequences_matched  scored  skipped  matches  expected   exact_expected            ratio
+    tata   promoters.fa  18      2          2                  31      9        4        4.534e-02  40843590673/900798402816  8.822e+01
+    tata   controls.fa   18      3          0                  63      0        0        9.215e-02  9222746281/100088711424   0.000e+00
+    short  promoters.fa  none    2          0                  43      5        0        NA         NA                        NA
+    short  controls.fa   none    3          0                  75      0        0        NA         NA                        NA
+
+Standard error only gets a line for each motif that has no cutoff:
+
+    short: no score meets the rate: the highest, 4, has tail chance 6.907e-02
+
+- `sequences` counts all of the file's sequences, even empty ones and those that share a name, and
+  `sequences_matched` those with any match.
+- `scored`, `skipped` and `matches` are `scan`'s totals for this file alone. A window that matches on
+  both strands is two matches.
+- `expected` is the number of matches that chance would give: 2 × `scored` × the cutoff's tail chance.
+- `ratio` is `matches` over the exact expected number, or `NA` if that's 0.
+
+**`ratio` is no test of significance,** since overlapping windows aren't independent, and nor are a
+window's two strands. One repeat or palindrome can give several matches, and a large ratio may rest on
+very few, as it does here.
+
 ## Time and memory
 
-The sequences are kept in memory, at a byte for each letter of a long sequence. A scan of 3 billion
+A file that's only given to `--background` isn't kept, and takes only the memory of its longest line.
+Measuring 3 billion letters that way took 12 s and under 15 MB.
+
+`tally` finds matches just as `scan` does, in the same time, and doesn't keep them. It does print a row
+for every file, so 50,000 files of 100 letters with hardly a match took 0.9 s, where `scan` took 0.8.
+
+All other sequences are kept in memory, at a byte for each letter of a long sequence. A scan of 3 billion
 letters with a motif of 15 positions took a minute and 2.9 GB. The longest line is held a second time
 while it's read. Short sequences take more: about 2 bytes a letter for reads of 150 letters, and 3.5
 for reads of 36.
@@ -81,12 +130,20 @@ list of all words ([src/words.stet](src/words.stet)) and the rows that each tabl
   in that order, and each row has its right place, word and score, and its own motif's tail chance.
 - Each motif's totals are printed, and are right over all the files. The windows with an unknown letter
   are counted as skipped, and the rest as scored.
+- `tally` prints a row for each motif and file, in that order, with `scan`'s cutoff. It counts just the
+  matches that `scan` prints, and its windows add up to `scan`'s totals. Its counts of sequences are
+  right, and so are the expected number and the ratio, before they're turned into text.
 - `scores` prints a row for each attainable score of each motif, and `cutoffs` one for each motif.
-- Every FASTA file that's named is read once, and the letters of them all are counted. A base's weight
-  in the background is its count plus its complement's.
-- If two FASTA arguments are spelled alike, no file is read. Otherwise, however many there are, a
-  command line that has been parsed is refused only if reading one of its files fails, or no sequence
-  has a known letter.
+- Every FASTA file that's named is read once, even if it has two roles. The background counts the
+  letters of just the `--background` files, or of all the files if you choose no background. A base's
+  weight in it is its count plus its complement's. Under `--gc`, each base has exactly its share.
+- A file's rows in `scan` and `tally` depend on the other files only through the background. A chosen
+  one is worked out from the share, or from the counts of its own files, and nothing else.
+- If a name is repeated in one role, or `scores` or `cutoffs` has both a FASTA argument and a chosen
+  background, or `cutoffs` has neither, no file is read. Otherwise, however many files there are, a
+  command line that has been parsed is refused only if reading one of them fails, or there's no usable
+  background: the `--background` files give some letter no chance, which is always refused, or none
+  was chosen and no sequence has a known letter.
 - If a file is refused, no result has been printed.
 - The test for overflow fails a table just when some word's positive scores, or its negative ones, add
   up to more than 64 bits hold. With a table that passes, no score overflows, the search for its cutoff
@@ -95,19 +152,22 @@ list of all words ([src/words.stet](src/words.stet)) and the rows that each tabl
 The proofs begin with the tables, letters and rate that the readers return, and end where a chance is
 turned into text. So these are only tested:
 
-- reading the command line, the rate and the files, which includes noticing that a file is damaged
-  or a table is cut short, and accepting each file that's sound
+- reading the command line, the rate, the share and the files, which includes noticing that a file is
+  damaged or a table is cut short, and accepting each file that's sound
+- that a file which is only background gets the same counts and refusals as if it were scanned too
 - which base each letter stands for, as U does for T, which is its complement, and which strand is
   printed as `+`
 - the equal frequencies that `scores` uses with no FASTA
-- reducing a fraction to its lowest terms, and rounding it
+- reducing a fraction to its lowest terms, rounding it, and printing a ratio or `NA`
 - the table that `background` prints, the line about each cutoff on standard error, error messages and
   exit codes
+- the memory that a background and `tally` take. Speed is only measured by hand.
 
 The tests compare all that each command prints with a model that lists every word, on several motifs
-and files, with T and U mixed. They cut generated motif files at every byte. They also check the built
-program against Python: every match in 40 million letters, all of the half a million rows of a scan in
-which every window matches, and a run with 5,000 files.
+and files, with T and U mixed, under each kind of background and with the files in every role. They cut
+generated motif files at every byte. They also check the built program against Python: every match in
+40 million letters, all of the half a million rows of a scan in which every window matches, the tallies
+of both, a run with 5,000 files, and the examples on this page.
 
 A few things aren't proved not to crash, and are checked at run time instead: the readers, the counts
 of letters, windows and matches, rounding and reducing a fraction, and the stack that multiplying big

@@ -16,7 +16,7 @@ pub data SequenceFile { name: Text, sequences: List<Sequence> }
 
 // The background that the user chose, if any.
 pub data Choice {
-  files: List<cli.FileOrDash>,  // measure the background from this file, and any others given so
+  files: List<cli.FileOrDash>,  // measure the background from this file, and not the scanned ones
   gc: GcShare?,  // use a background in which C and G have this share together, such as 0.41
 } where files.is_empty() or gc is none, "--background and --gc can't both be given"
 

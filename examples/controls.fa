@@ -1,0 +1,6 @@
+>control1
+GCATTGCAGGCTAACGTCAGTTCCGA
+>control2
+ATGCCGTTAGCAATCGGACTTGACGT
+>control3
+CTGAAGTCCATGGTACGTTGCAAGCC
