@@ -2,7 +2,9 @@
 
 ## Open questions about the spec
 
-None.
+- The ticket for `--best` speaks of "the match with the highest score", and doesn't say what to do when
+  several have it. SPEC.md says that tied scores are always treated alike, so they're all printed, and a
+  sequence may have several rows for one motif. If just one row is wanted, rule 4 has to change.
 
 ## Rules that must always hold
 
@@ -12,7 +14,7 @@ None.
    there's none.
 3. Chance matches are never likelier than the rate that I gave, on either strand.
 4. Every window that reaches the cutoff is reported once for each strand on which it does, and no
-   other is. So tied scores are always treated alike.
+   other is, unless I give `--best`. With it or without, tied scores are always treated alike.
 5. A window with an unknown letter is never scored, and each window is counted either as scored or
    as skipped.
 6. A file that's damaged is refused before any result is printed, unless what's left is itself a sound
@@ -27,9 +29,13 @@ None.
 10. With a background that I choose, a file's rows in `scan` and `tally` are the same whatever other
     files I scan with it.
 11. `tally` counts just the matches that `scan` prints for the same arguments, and its windows add up
-    to `scan`'s totals.
+    to `scan`'s totals. Those totals, and the rest of standard error, are the same with `--best`.
 12. A file that's only background takes no memory in proportion to its letters, beyond its longest
     line. `tally` is no slower than `scan`, and its memory doesn't grow with the matches.
+13. Every row that `--best` prints is one that `scan` prints without it, and the rows keep their order.
+14. If a motif has any match in a sequence, `--best` shows that sequence's highest score for it, and no
+    lower one. Each sequence is judged by itself, whatever its name.
+15. The matches that `--best` leaves out don't pile up in memory, even those that tie with each other.
 
 ## Other rules that a user would notice
 
