@@ -16,7 +16,7 @@ type Command =
   // print each motif's cutoff
   | cutoffs(motifs: cli.File, fasta: List<cli.FileOrDash>, Limit, Choice)
   // print the matches on both strands
-  | scan(motifs: cli.File, fasta: FastaFiles, Limit, Choice)
+  | scan(motifs: cli.File, fasta: FastaFiles, Limit, Choice, Filter)
   // count each file's matches, and those that chance would give
   | tally(motifs: cli.File, fasta: FastaFiles, Limit, Choice)
 
@@ -26,12 +26,17 @@ data Limit {
   rate: Chance,  // the tolerable chance of a match in one window on one strand, such as 1e-4
 }
 
+data Filter {
+  best: Bool,  // print only each motif's highest-scoring match in each sequence, and any that tie
+}
+
 Command is cli.Cli
 Limit is cli.Cli { rate as "-r --rate RATE" }
+Filter is cli.Cli
 
 fn Command.fasta(self) -> [cli.FileOrDash] {
   match self {
-    :background(fasta) | :scan(_, fasta, _, _) | :tally(_, fasta, _, _) => fasta
+    :background(fasta) | :scan(_, fasta, _, _, _) | :tally(_, fasta, _, _) => fasta
     :scores(_, fasta, _) | :cutoffs(_, fasta, _, _) => fasta
   }
 }
@@ -40,14 +45,14 @@ fn Command.choice(self) -> Choice {
   match self {
     :background(_) => Choice { files: [], gc: none }
     :scores(_, _, choice) | :cutoffs(_, _, _, choice) => choice
-    :scan(_, _, _, choice) | :tally(_, _, _, choice) => choice
+    :scan(_, _, _, choice, _) | :tally(_, _, _, choice) => choice
   }
 }
 
 // To `scores` and `cutoffs`, the FASTA arguments are only a background.
 fn Command.misuse(self) -> LogLine? {
   claim (result is none) == match self {
-    :background(_) | :scan(_, _, _, _) | :tally(_, _, _, _) => true
+    :background(_) | :scan(_, _, _, _, _) | :tally(_, _, _, _) => true
     :scores(_, fasta, choice) => fasta.is_empty() or not choice.is_made()
     :cutoffs(_, fasta, _, choice) => fasta.is_empty() == choice.is_made()
   }
@@ -98,7 +103,7 @@ fn run(command: Command) {
       :background(_) => report.print_background.calls.size == 1
       :scores(_, _, _) => report.print_scores.calls.size == 1
       :cutoffs(_, _, _, _) => report.print_cutoffs.calls.size == 1
-      :scan(_, _, _, _) => report.print_matches.calls.size == 1
+      :scan(_, _, _, _, _) => report.print_matches.calls.size == 1
       :tally(_, _, _, _) => report.print_tally.calls.size == 1
     }
   }
@@ -127,11 +132,12 @@ fn run(command: Command) {
       and rate == limit.rate
   }
 
-  claim before report.print_matches(motifs, sample, rate) {
-    command is :scan(motif_file, fasta, limit, choice)
+  claim before report.print_matches(motifs, sample, rate, only_best) {
+    command is :scan(motif_file, fasta, limit, choice, filter)
       and inputs.read_motifs(motif_file) returned motifs
       and inputs.read_sample(fasta, choice) returned sample
       and rate == limit.rate
+      and only_best == filter.best
   }
 
   claim before report.print_tally(motifs, sample, rate) {
@@ -157,9 +163,9 @@ fn run(command: Command) {
       motifs = inputs.read_motifs(motif_file)
       report.print_cutoffs(motifs, inputs.read_sample(fasta, choice).background, limit.rate)
     }
-    :scan(motif_file, fasta, limit, choice) => {
+    :scan(motif_file, fasta, limit, choice, filter) => {
       motifs = inputs.read_motifs(motif_file)
-      report.print_matches(motifs, inputs.read_sample(fasta, choice), limit.rate)
+      report.print_matches(motifs, inputs.read_sample(fasta, choice), limit.rate, filter.best)
     }
     :tally(motif_file, fasta, limit, choice) => {
       motifs = inputs.read_motifs(motif_file)

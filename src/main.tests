@@ -645,6 +645,100 @@ test "tally refuses what scan does" with scenarios {
   })
 }
 
+// With --best, scan has to print just these rows, and the standard error that it has without.
+fn expect_best(arguments: Str, rows: Str, input: Str = "") {
+  stderr = run_command("scan {arguments}", input).stderr
+  expected = CommandResult { stdout: tabbed("{scan_header}\n{rows}"), stderr }
+  expect run_command("scan {arguments} --best", input) == expected
+  expect run_command("scan --best {arguments}", input) == expected
+}
+
+test "the best match may be anywhere, on either strand, and a sequence may have none"
+    with scenarios {
+  rows = """
+    tg a.fa first 1 2 + TG 5 6.250e-02 1/16
+    tg a.fa last 4 5 + TG 5 6.250e-02 1/16
+    tg a.fa back 4 5 - TG 5 6.250e-02 1/16
+    """
+  with_tool(() => {
+    write_file("m.txt", tc_motif)
+    write_file("a.fa", ">first\nTGTCTT\n>last\nTTCTG\n>back\nTCNCA\n>nothing\nCCCC\n")
+    expect_best("m.txt a.fa --gc 0.5 --rate 1/4", rows)
+  })
+}
+
+test "all the matches that tie for best are printed, in their usual order" with scenarios {
+  rows = """
+    tg a.fa s 6 7 - TG 5 6.250e-02 1/16
+    tg a.fa s 8 9 + TG 5 6.250e-02 1/16
+    cg a.fa s 11 12 + CG 4 6.250e-02 1/16
+    cg a.fa s 11 12 - CG 4 6.250e-02 1/16
+    """
+  with_tool(() => {
+    write_file("m.txt", tc_motif + cg_motif)
+    write_file("a.fa", ">s\nTCTCNCATGTCG\n")
+    expect_best("m.txt a.fa --gc 0.5 --rate 1/2", rows)
+  })
+}
+
+test "sequences that share a name each have their own best match" with scenarios {
+  rows = """
+    tg a.fa s 1 2 + TG 5 6.250e-02 1/16
+    tg a.fa s 1 2 + TC 4 1.250e-01 1/8
+    tg b.fa s 1 2 - TC 4 1.250e-01 1/8
+    """
+  with_tool(() => {
+    write_file("m.txt", tc_motif)
+    write_file("a.fa", ">s\nTGTC\n>s\nTC\n")
+    write_file("b.fa", ">s\nGA\n")
+    expect_best("m.txt a.fa b.fa --gc 0.5 --rate 1/8", rows)
+  })
+}
+
+test "each motif has its own best match, unless it has no cutoff" with scenarios {
+  rows = """
+    tg a.fa s 4 5 + TG 5 6.250e-02 1/16
+    aac a.fa s 6 8 + AAC 7 1.563e-02 1/64
+    """
+  with_tool(() => {
+    write_file("m.txt", tc_motif + flat_motif + ">aac\nA 4 2 0\nC 0 0 1\nG 0 0 0\nT 0 0 0\n")
+    write_file("a.fa", ">s\nAAGTGAAC\nGC\n")
+    expect_best("m.txt a.fa --rate 1/8", rows)
+  })
+}
+
+test "at a rate of 1, a sequence has a best match if any of its windows is scored" with scenarios {
+  with_tool(() => {
+    write_file("m.txt", ">neg\nA -1 -8\nC -2 -16\nG -3 -24\nT -4 -32\n")
+    write_file("a.fa", ">s\nCTCG\n>gap\nANA\n>short\nA\n>empty\n")
+    expect_best("m.txt a.fa --gc 0.5 --rate 1", "neg a.fa s 2 3 - GA -11 1.875e-01 3/16")
+  })
+}
+
+test "the best match is found in standard input that's also measured" with scenarios {
+  with_tool(() => {
+    write_file("m.txt", tc_motif)
+    write_file("g.fa", ">g\nCCGG\n")
+    row = "tg - r 5 6 + TG 5 6.000e-02 3/50"
+    expect_best("m.txt - -b - -b g.fa --rate 1/8", row, input: ">r\nucuaug\n")
+  })
+}
+
+test "only scan takes --best, which has no value" with scenarios {
+  with_tool(() => {
+    for command in [
+      "background s.fa",
+      "scores m.txt",
+      "cutoffs m.txt --gc 0.5 --rate 1/8",
+      "tally m.txt s.fa --rate 1/8",
+    ] {
+      expect run_command("{command} --best") == misuse("unknown option --best")
+    }
+
+    expect run_command("scan m.txt s.fa -r 1 --best=1") == misuse("--best doesn't take a value")
+  })
+}
+
 test "a table whose totals use all of 64 bits gets an answer" with scenarios {
   (most, least) = (Int.max_value(), Int.min_value())
   expected = """
@@ -657,6 +751,9 @@ test "a table whose totals use all of 64 bits gets an answer" with scenarios {
   with_tool(() => {
     write_file("m.txt", ">edge\nA 0 0\nC {most - 1} -1\nG {least + 1} 1\nT 0 0\n")
     expect run_command("scan m.txt - -r 1", input: ">s\nCGC").stdout == tabbed(expected)
+
+    lowest = "edge - s 1 2 + GC {least} 1.000e+00 1/1\nedge - s 1 2 - GC {least} 1.000e+00 1/1"
+    expect_best("m.txt - -r 1", lowest, input: ">s\nGC")
   })
 }
 
@@ -724,6 +821,8 @@ test "every command agrees with a model that lists every word" (
       == model.cutoffs(tables, weights, sixteenths)
     expect run_command("scan m.txt {names} --rate {sixteenths}/16", input)
       == model.scan(tables, files, weights, sixteenths)
+    expect run_command("scan m.txt {names} --rate {sixteenths}/16 --best", input)
+      == model.scan(tables, files, weights, sixteenths, only_best: true)
     expect run_command("tally m.txt {names} --rate {sixteenths}/16", input)
       == model.tally(tables, files, weights, sixteenths)
   })
@@ -786,6 +885,8 @@ fn expect_model(
   expect run_command("cutoffs m.txt {options}", input) == model.cutoffs(tables, weights, sixteenths)
   expect run_command("scan m.txt {names} {options}", input)
     == model.scan(tables, scanned, weights, sixteenths)
+  expect run_command("scan m.txt {names} {options} --best", input)
+    == model.scan(tables, scanned, weights, sixteenths, only_best: true)
   expect run_command("tally m.txt {names} {options}", input)
     == model.tally(tables, scanned, weights, sixteenths)
 }

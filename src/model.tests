@@ -9,6 +9,7 @@ pub data File { name: Text, sequences: List<Text> }
 pub type Weights = [Int; 4]
 
 data Word { score: Int, weight: Int }
+data Row { score: Int, text: Text }
 
 pub fn measured(files: [File]) -> Weights {
   both = both_strands(files)
@@ -62,7 +63,13 @@ pub fn cutoffs(tables: [Table], weights: Weights, sixteenths: Int) -> CommandRes
   CommandResult { stdout, stderr }
 }
 
-pub fn scan(tables: [Table], files: [File], weights: Weights, sixteenths: Int) -> CommandResult {
+pub fn scan(
+  tables: [Table],
+  files: [File],
+  weights: Weights,
+  sixteenths: Int,
+  only_best: Bool = false,
+) -> CommandResult {
   var stdout = line("motif file sequence start end strand word score tail exact_tail"), stderr = ""
   for motif in tables {
     words = words_of(motif, weights)
@@ -71,6 +78,7 @@ pub fn scan(tables: [Table], files: [File], weights: Weights, sixteenths: Int) -
     var matches = 0, scored = 0, skipped = 0
     for file in files {
       for number, sequence in file.sequences {
+        var rows = List<Row>()
         for end in width..=sequence.size {
           window = as_dna(sequence[end - width..end])
           if window.contains("N") {
@@ -83,10 +91,16 @@ pub fn scan(tables: [Table], files: [File], weights: Weights, sixteenths: Int) -
             score = score_of(motif.columns, word)
             if cutoff is some(lowest) and score >= lowest {
               place = "{file.name} s{number} {end - width + 1} {end} {sign}"
-              stdout.add(line("{motif.name} {place} {word} {score} {tail_cells(words, score)}"))
+              text = line("{motif.name} {place} {word} {score} {tail_cells(words, score)}")
+              rows.push(Row { score, text })
               matches += 1
             }
           }
+        }
+
+        for row in rows {
+          is_weaker = rows.any(other => other.score > row.score)
+          if not (only_best and is_weaker) { stdout.add(row.text) }
         }
       }
     }

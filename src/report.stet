@@ -12,7 +12,7 @@ import ./motif { Motif }
 import ./scan { Findings, Hit, Match }
 import ./words
 
-part rows, tally
+part best, rows, tally
 
 // No report panics, whatever it's given. The claims leave out the stack that multiplying big
 // numbers needs, rounding a fraction, dividing it by its common factor, and totals beyond 2^56.
@@ -105,10 +105,11 @@ fn print_cutoff(motif: Motif, background: Background, rate: Chance) {
 const matches_header = "motif\tfile\tsequence\tstart\tend\tstrand\tword\tscore\ttail\texact_tail"
 
 // The totals for each motif go to standard error, so that the output is only the table.
-pub fn print_matches(motifs: [Motif], sample: Sample, rate: Chance) {
+pub fn print_matches(motifs: [Motif], sample: Sample, rate: Chance, only_best: Bool) {
   claim never panics except ["deep recursion", Chance.rounded, chance.quotient, Totals.add]
   claim io.printed()
-    == "{matches_header}\n".bytes + motifs.flat_map(motif => motif_rows(motif, sample, rate))
+    == "{matches_header}\n".bytes
+      + motifs.flat_map(motif => motif_rows(motif, sample, rate, only_best))
   claim every motif in motifs { has_printed_totals(motif, sample, rate) }
 
   Console.print(matches_header)
@@ -119,9 +120,9 @@ pub fn print_matches(motifs: [Motif], sample: Sample, rate: Chance) {
     // The earlier motifs' rows are all out before this one's begin.
     invariant io.printed()
       == "{matches_header}\n".bytes
-        + motifs[..at].flat_map(earlier => motif_rows(earlier, sample, rate))
+        + motifs[..at].flat_map(earlier => motif_rows(earlier, sample, rate, only_best))
 
-    print_motif_matches(motif, sample, rate)
+    print_motif_matches(motif, sample, rate, only_best)
   }
 }
 
@@ -139,8 +140,8 @@ fn Totals.add(edit self, findings: Findings) {
   @skipped += findings.skipped
 }
 
-fn print_motif_matches(motif: Motif, sample: Sample, rate: Chance) {
-  claim io.printed() == motif_rows(motif, sample, rate)
+fn print_motif_matches(motif: Motif, sample: Sample, rate: Chance, only_best: Bool) {
+  claim io.printed() == motif_rows(motif, sample, rate, only_best)
   claim has_printed_totals(motif, sample, rate)
 
   calibration = cutoff.calibrate(motif, sample.background, rate)
@@ -154,12 +155,12 @@ fn print_motif_matches(motif: Motif, sample: Sample, rate: Chance) {
 
     invariant are_tails_of(progress.tails, calibration)
     invariant io.printed()
-      == sample.files[..at].flat_map(earlier => file_rows(motif, calibration, earlier))
+      == sample.files[..at].flat_map(earlier => file_rows(motif, calibration, earlier, only_best))
 
-    print_file_matches(motif, calibration, file, edit progress)
+    print_file_matches(motif, calibration, file, only_best, edit progress)
   }
 
-  prove io.printed() == motif_rows(motif, sample, rate)
+  prove io.printed() == motif_rows(motif, sample, rate, only_best)
 
   io.print_error("{motif.name}: {cutoff_summary(calibration)}")
   Totals { matches, scored, skipped } = progress.totals
@@ -180,12 +181,13 @@ fn print_file_matches(
   motif: Motif,
   calibration: Calibration,
   file: SequenceFile,
+  only_best: Bool,
   edit progress: Progress,
 ) {
   proved require calibration.chances.covers(motif.columns)
   proved require are_tails_of(progress.tails, calibration)
   claim are_tails_of(progress.tails, calibration)
-  claim io.printed() == file_rows(motif, calibration, file)
+  claim io.printed() == file_rows(motif, calibration, file, only_best)
   claim every total: Total {
     progress.totals.count(total)
       == (old progress).totals.count(total) + file_total(total, motif, calibration, file)
@@ -198,7 +200,11 @@ fn print_file_matches(
           + file.sequences[..at].sum(earlier => sequence_total(total, motif, calibration, earlier))
     }
 
-    print_sequence_matches(motif, calibration, file.name, sequence, edit progress)
+    if only_best {
+      print_best_matches(motif, calibration, file.name, sequence, edit progress)
+    } else {
+      print_sequence_matches(motif, calibration, file.name, sequence, edit progress)
+    }
   }
 }
 
@@ -212,7 +218,7 @@ fn print_sequence_matches(
   proved require calibration.chances.covers(motif.columns)
   proved require are_tails_of(progress.tails, calibration)
   claim are_tails_of(progress.tails, calibration)
-  claim io.printed() == sequence_rows(motif, calibration, file_name, sequence)
+  claim io.printed() == sequence_rows(motif, calibration, file_name, sequence, only_best: false)
   claim every total: Total {
     progress.totals.count(total)
       == (old progress).totals.count(total) + sequence_total(total, motif, calibration, sequence)

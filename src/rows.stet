@@ -47,14 +47,21 @@ spec fn cutoff_row(motif: Motif, background: Background, rate: Chance) -> [u8] {
   "{motif.name}\t{score}\t{reaching}\t{tail}\n".bytes
 }
 
-spec fn motif_rows(motif: Motif, sample: Sample, rate: Chance) -> [u8] {
+spec fn motif_rows(motif: Motif, sample: Sample, rate: Chance, only_best: Bool) -> [u8] {
   opaque
   calibration = known_calibration(motif, sample.background, rate) else return []
-  sample.files.flat_map(file => file_rows(motif, calibration, file))
+  sample.files.flat_map(file => file_rows(motif, calibration, file, only_best))
 }
 
-spec fn file_rows(motif: Motif, calibration: Calibration, file: SequenceFile) -> [u8] {
-  file.sequences.flat_map(sequence => sequence_rows(motif, calibration, file.name, sequence))
+spec fn file_rows(
+  motif: Motif,
+  calibration: Calibration,
+  file: SequenceFile,
+  only_best: Bool,
+) -> [u8] {
+  file.sequences.flat_map(
+    sequence => sequence_rows(motif, calibration, file.name, sequence, only_best)
+  )
 }
 
 spec fn sequence_rows(
@@ -62,10 +69,16 @@ spec fn sequence_rows(
   calibration: Calibration,
   file_name: Str,
   sequence: Sequence,
+  only_best: Bool,
 ) -> [u8] {
   windows = sequence.letters.size - motif.columns.size + 1
   hits = scan.hits_before(motif.columns, calibration.cutoff, sequence.letters, windows)
-  rows_of(motif, calibration, file_name, sequence, hits)
+  rows_of(motif, calibration, file_name, sequence, if only_best { best_of(hits) } else { hits })
+}
+
+// The hits that no other beats, in the order that they had.
+spec fn best_of(hits: [Hit]) -> [Hit] {
+  hits.filter(hit => hits.all(other => other.score <= hit.score))
 }
 
 spec fn rows_of(
@@ -218,6 +231,7 @@ spec fn are_expectations_of(expectations: Map<Size, Text>, calibration: Calibrat
 pub proof fn files_keep_their_rows(
   motif: Motif,
   rate: Chance,
+  only_best: Bool,
   first: Sample,
   second: Sample,
   both: Sample,
@@ -225,8 +239,8 @@ pub proof fn files_keep_their_rows(
   require first.background == both.background and second.background == both.background
   require both.files == first.files + second.files
 
-  claim motif_rows(motif, both, rate)
-    == motif_rows(motif, first, rate) + motif_rows(motif, second, rate)
+  claim motif_rows(motif, both, rate, only_best)
+    == motif_rows(motif, first, rate, only_best) + motif_rows(motif, second, rate, only_best)
   claim tally_rows(motif, both, rate)
     == tally_rows(motif, first, rate) + tally_rows(motif, second, rate)
 }
