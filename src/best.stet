@@ -1,8 +1,11 @@
 // Prints just the matches that have their sequence's highest score, for `scan --best`.
 part of report
 
+// A sequence's highest score. The windows that have it all start in `from..to`.
+data Peak { score: Int, from: Size, to: Size }
+
 // This takes two passes, since any number of matches may tie before a better one turns up. The
-// first finds the highest score, and the second scans with that as its cutoff.
+// first finds the peak, and the second scans just its windows, with its score as the cutoff.
 fn print_best_matches(
   motif: Motif,
   calibration: Calibration,
@@ -19,26 +22,38 @@ fn print_best_matches(
       == (old progress).totals.count(total) + sequence_total(total, motif, calibration, sequence)
   }
 
-  highest = find_highest(motif, calibration, sequence, edit progress.totals) else return
-  for block in 0..scan.block_count(motif.columns, sequence.letters) {
-    best = scan.find_in_block(motif.columns, highest, sequence.letters, block).matches
+  peak = find_peak(motif, calibration, sequence, edit progress.totals) else return
+  var from = peak.from
+  while from < peak.to {
+    to = min(from + scan.block_size, peak.to)
+    best = scan.find_matches(motif.columns, peak.score, sequence.letters, from, to).matches
     print_rows(motif, calibration, file_name, sequence, best, edit progress.tails)
+    from = to
   }
 }
 
 // Returns none if the sequence has no match. The totals get all of its matches, however weak.
-fn find_highest(
+fn find_peak(
   motif: Motif,
   calibration: Calibration,
   sequence: Sequence,
   edit totals: Totals,
-) -> Int? {
-  var highest: Int? = none
+) -> Peak? {
+  var peak: Peak? = none
   for block in 0..scan.block_count(motif.columns, sequence.letters) {
     findings = scan.find_in_block(motif.columns, calibration.cutoff, sequence.letters, block)
-    for found in findings.matches { highest = max(found.score, highest else found.score) }
+    for found in findings.matches { peak = peak_with(peak, found) }
     totals.add(findings)
   }
 
-  highest
+  peak
+}
+
+// Matches have to be given in the order of their starts.
+fn peak_with(earlier: Peak?, found: Match) -> Peak {
+  match earlier {
+    some(peak) if found.score < peak.score => peak
+    some(peak) if found.score == peak.score => Peak { ..peak, to: found.start + 1 }
+    else => Peak { score: found.score, from: found.start, to: found.start + 1 }
+  }
 }

@@ -681,6 +681,24 @@ test "all the matches that tie for best are printed, in their usual order" with 
   })
 }
 
+test "best matches are all found, however many blocks of windows come before or between them"
+    with scenarios {
+  before = each(0, 65_535, 65_536)
+  apart = each(65_535, 65_536, 131_073)
+  rows = """
+    tg - s {before + 1} {before + 2} + TG 5 6.250e-02 1/16
+    tg - s {before + apart + 1} {before + apart + 2} - TG 5 6.250e-02 1/16
+    """
+
+  // The weaker matches, TC, are in the first block and the last.
+  start: Text = if before == 0 { "" } else { "TC" + "N".repeat(before - 2) }
+  letters = "{start}TG{"N".repeat(apart - 2)}CA{"N".repeat(65_536)}TC"
+  with_tool(() => {
+    write_file("m.txt", tc_motif)
+    expect_best("m.txt - --gc 0.5 --rate 1/8", rows, input: ">s\n{letters}\n")
+  })
+}
+
 test "sequences that share a name each have their own best match" with scenarios {
   rows = """
     tg a.fa s 1 2 + TG 5 6.250e-02 1/16

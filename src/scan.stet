@@ -79,11 +79,11 @@ spec fn hit_at(
 // Matches are in order of their starts, with the forward strand first.
 spec fn Match.rank(self) -> Int { 2 * @start + Int(@strand) }
 
-fn window_count(columns: [Column], letters: [Letter]) -> Size {
+pub fn window_count(columns: [Column], letters: [Letter]) -> Size {
   max(letters.size - columns.size + 1, 0)
 }
 
-const block_size = 1 << 16
+pub const block_size = 1 << 16
 
 // A sequence is scanned a block of windows at a time, so that its matches needn't fit in memory.
 pub fn block_count(columns: [Column], letters: [Letter]) -> Size {
@@ -106,7 +106,7 @@ pub fn find_in_block(columns: [Column], cutoff: Int?, letters: [Letter], block: 
 }
 
 // Scans the windows that start in `from..to`. With no cutoff, it only counts them.
-fn find_matches(
+pub fn find_matches(
   columns: [Column],
   cutoff: Int?,
   letters: [Letter],
