@@ -1,7 +1,7 @@
 #!/usr/bin/env python3
 """Scans at a rate of 1, so that every window without an unknown letter matches on both strands, and
 checks that all of those half a million rows are printed. The sequences span several blocks.
-Then it checks that `tally` counts just those rows."""
+Then it checks that `--best` picks from just those rows, and that `tally` counts them."""
 import collections
 import itertools
 import os
@@ -63,6 +63,18 @@ rows = [line.rsplit("\t", 2)[0] for line in run.stdout.splitlines()[1:]]
 for row, wanted in itertools.zip_longest(rows, expected):
     assert row == wanted, (row, wanted)
 assert run.stderr.splitlines()[1::2] == totals, run.stderr
+
+# These motifs are so short that a long sequence's best score is tied in each of its blocks.
+header, *lines = run.stdout.splitlines()
+best_lines = [header]
+for _, group in itertools.groupby(lines, key=lambda line: line.split("\t")[:3]):
+    found = [(int(line.split("\t")[7]), line) for line in group]
+    highest, _ = max(found)
+    best_lines += [line for score, line in found if score == highest]
+
+best = subprocess.run([*run.args, "--best"], capture_output=True, text=True, check=True)
+assert best.stdout.splitlines() == best_lines
+assert best.stderr == run.stderr, best.stderr
 
 # At this rate, chance would give just as many matches as there are.
 matched = collections.defaultdict(list)

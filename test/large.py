@@ -1,7 +1,7 @@
 #!/usr/bin/env python3
 """Pipes 40 million letters through the built program, with a motif whose chances need hundreds of
 bits, and checks with Python's own integers that it prints every match, and nothing else.
-Then it checks the row that `tally` prints."""
+Then it checks the rows of `--best`, and the one that `tally` prints."""
 import collections
 import decimal
 import os
@@ -106,6 +106,13 @@ scored = len(sequence) - WIDTH + 1 - skipped
 assert run.stderr.startswith(f"wide: cutoff {cutoff},"), run.stderr
 totals = f"wide: matches {len(rows)}, windows scored {scored}, windows skipped {skipped}\n"
 assert run.stderr.endswith(totals), run.stderr
+
+best_run = subprocess.run(
+    [*run.args, "--best"], input=f">chr\n{sequence}\n", capture_output=True, text=True, check=True,
+)
+best_rows = [line.split("\t") for line in best_run.stdout.splitlines()[1:]]
+assert best_rows == [row for row in rows if int(row[7]) == score_of(best)], best_rows
+assert best_run.stderr == run.stderr, best_run.stderr
 
 run = subprocess.run(
     [os.environ["PROGRAM"], "tally", "motif.txt", "-", "--background", "-", "--rate", RATE],

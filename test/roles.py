@@ -1,6 +1,7 @@
 #!/usr/bin/env python3
 """Checks what only the built program shows: that it keeps neither a file that's only background nor
-the matches that `tally` counts, and that a pipe can be both scanned and measured."""
+the matches that `tally` counts or `--best` leaves out, and that a pipe can be both scanned and
+measured."""
 import os
 import subprocess
 import threading
@@ -13,7 +14,7 @@ with open("a.fa", "w") as file:
     file.write(">s\nTGAA\n")
 
 
-def run_with_input(command, header, piece, count):
+def run_with_input(command, header, piece, count, ending=b""):
     """Returns what's printed, and the most memory that was used, in MB."""
     child = subprocess.Popen(
         [PROGRAM, *command.split()],
@@ -23,6 +24,7 @@ def run_with_input(command, header, piece, count):
         child.stdin.write(header)
         for _ in range(count):
             child.stdin.write(piece)
+        child.stdin.write(ending)
     output = child.stdout.read()
     _, status, usage = os.wait4(child.pid, 0)
     assert status == 0, status
@@ -47,6 +49,11 @@ assert b"\t19999999\t0\t0\t" in output, output
 output, dense = run_with_input("tally motif.txt - --rate 1", *genome)
 assert b"\t19999999\t0\t39999998\t" in output, output
 assert dense < sparse + 20, (sparse, dense)
+
+# Millions of matches tie for best, until the very last window beats them.
+output, best = run_with_input("scan motif.txt - --rate 1 --gc 0.5 --best", *genome, ending=b"G\n")
+assert output.splitlines()[1:] == [b"tg\t-\tchr\t20000000\t20000001\t+\tTG\t5\t6.250e-02\t1/16"], output
+assert best < sparse + 20, (sparse, best)
 
 
 def write_pipe():
