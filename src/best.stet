@@ -23,8 +23,20 @@ fn print_best_matches(
   }
 
   peak = find_peak(motif, calibration, sequence, edit progress.totals) else return
+  spec windows = scan.window_count(motif.columns, sequence.letters)
+  proof peak_has_the_best(motif.columns, calibration.cutoff, sequence.letters, windows, peak)
   var from = peak.from
   while from < peak.to {
+    invariant peak.from <= from <= peak.to
+    invariant are_tails_of(progress.tails, calibration)
+    invariant io.printed() == rows_of(
+      motif,
+      calibration,
+      file_name,
+      sequence,
+      scan.hits_before(motif.columns, peak.score, sequence.letters, from),
+    )
+
     to = min(from + scan.block_size, peak.to)
     best = scan.find_matches(motif.columns, peak.score, sequence.letters, from, to).matches
     print_rows(motif, calibration, file_name, sequence, best, edit progress.tails)
@@ -39,10 +51,39 @@ fn find_peak(
   sequence: Sequence,
   edit totals: Totals,
 ) -> Peak? {
+  spec windows = scan.window_count(motif.columns, sequence.letters)
+  claim is_peak_of(
+    result,
+    scan.hits_before(motif.columns, calibration.cutoff, sequence.letters, windows),
+  )
+  claim if result is some(peak) { peak.from < peak.to <= windows }
+  claim every total: Total {
+    totals.count(total)
+      == (old totals).count(total) + sequence_total(total, motif, calibration, sequence)
+  }
+
   var peak: Peak? = none
   for block in 0..scan.block_count(motif.columns, sequence.letters) {
+    spec done = scan.windows_in_blocks(motif.columns, sequence.letters, block)
+    spec hits = scan.hits_before(motif.columns, calibration.cutoff, sequence.letters, done)
+
+    invariant is_peak_of(peak, hits)
+    invariant if peak is some(known) { known.from < known.to <= done }
+    invariant every total: Total {
+      totals.count(total)
+        == (old totals).count(total) + total_before(total, motif, calibration, sequence, done)
+    }
+
     findings = scan.find_in_block(motif.columns, calibration.cutoff, sequence.letters, block)
-    for found in findings.matches { peak = peak_with(peak, found) }
+    for at, found in findings.matches {
+      invariant is_peak_of(peak, hits + findings.matches[..at].map(earlier => earlier.hit()))
+      invariant if peak is some(known) {
+        known.from < known.to <= if at == 0 { done } else { findings.matches[at - 1].start + 1 }
+      }
+
+      peak = peak_with(peak, found)
+    }
+
     totals.add(findings)
   }
 

@@ -5,14 +5,14 @@ import ./background { Background }
 import ./chance { Chance }
 import ./cutoff { Calibration }
 import ./distribution { Distribution, Level }
-import ./dna { Base }
+import ./dna { Base, Letter }
 import ./fasta { Sequence }
 import ./inputs { Sample, SequenceFile }
-import ./motif { Motif }
+import ./motif { Column, Motif }
 import ./scan { Findings, Hit, Match }
 import ./words
 
-part best, rows, tally
+part best, proofs/best, rows, tally
 
 // No report panics, whatever it's given. The claims leave out the stack that multiplying big
 // numbers needs, rounding a fraction, dividing it by its common factor, and totals beyond 2^56.

@@ -244,3 +244,14 @@ pub proof fn files_keep_their_rows(
   claim tally_rows(motif, both, rate)
     == tally_rows(motif, first, rate) + tally_rows(motif, second, rate)
 }
+
+// With `--best`, a sequence that has a match never goes unreported, no row is made up or is weaker
+// than one that's left out, and no match is dropped in favor of another with the same score.
+pub proof fn best_hides_only_weaker_hits(hits: [Hit]) {
+  claim best_of(hits).is_empty() == hits.is_empty()
+  claim every shown in best_of(hits) {
+    hits.has(shown) and every hit in hits {
+      if best_of(hits).has(hit) { hit.score == shown.score } else { hit.score < shown.score }
+    }
+  }
+}
