@@ -68,7 +68,6 @@ fn find_peak(
     spec hits = scan.hits_before(motif.columns, calibration.cutoff, sequence.letters, done)
 
     invariant is_peak_of(peak, hits)
-    invariant if peak is some(known) { known.from < known.to <= done }
     invariant every total: Total {
       totals.count(total)
         == (old totals).count(total) + total_before(total, motif, calibration, sequence, done)

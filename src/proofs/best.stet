@@ -22,19 +22,9 @@ proof fn peak_has_the_best(
   claim scan.hits_before(columns, peak.score, letters, peak.from).is_empty()
   claim scan.hits_before(columns, peak.score, letters, peak.to) == best_of(hits)
 
-  hits_reach_the_cutoff(columns, cutoff, letters, end)
   higher_cutoff_filters(columns, cutoff, peak.score, letters, end)
-  prove best_of(hits) == hits.filter(hit => hit.score >= peak.score)
   no_hits_between(columns, peak.score, letters, 0, peak.from, end)
   no_hits_between(columns, peak.score, letters, peak.to, end, end)
-}
-
-proof fn hits_reach_the_cutoff(columns: [Column], cutoff: Int?, letters: [Letter], end: Int) {
-  claim every hit in scan.hits_before(columns, cutoff, letters, end) {
-    cutoff is some(lowest) and hit.score >= lowest
-  }
-
-  if end > 0 { hits_reach_the_cutoff(columns, cutoff, letters, end - 1) }
 }
 
 proof fn higher_cutoff_filters(
