@@ -33,7 +33,7 @@ match's own strand. `tail` is the chance that a random word scores at least as m
 | `background FASTA...` | each letter's count in the files, and its frequency on both strands together |
 | `scores MOTIFS [FASTA...]` | for each attainable score, how many words have it and reach it, and the chances of both. With no FASTA and no chosen background, all four letters are equally likely |
 | `cutoffs MOTIFS FASTA... --rate RATE` | each motif's cutoff, or `none` |
-| `scan MOTIFS FASTA... --rate RATE` | the matches |
+| `scan MOTIFS FASTA... --rate RATE [--best]` | the matches, or just the best in each sequence |
 | `tally MOTIFS FASTA... --rate RATE` | each motif's matches in each file, beside the number that chance would give |
 
 - **RATE** is the tolerable chance of a match in one window on one strand, as in `0.0001`, `1e-4` or
@@ -53,6 +53,31 @@ It exits with 0 when it has an answer, even one with no cutoff or no match, with
 can't use, and with 2 for a wrong command line. It exits with 101 if the table can't be written, as on
 a full disk, with 102 if it's refused memory, and with 141 if its pipe is closed. The table is then
 incomplete. A line that can't be written to standard error doesn't change the exit code.
+
+## Showing just the best matches
+
+With `--best`, `scan` prints only each motif's highest-scoring match in each sequence, over both strands
+together. Still in examples/:
+
+    ../tmp/motifcut scan motifs.txt promoters.fa --rate 0.001 --best
+
+    motif  file          sequence  start  end  strand  word    score  tail       exact_tail
+    tata   promoters.fa  gene1     6      11   +       TATAAA  23     1.414e-04  85766121/606355001344
+    tata   promoters.fa  gene2     15     20   -       TATAAA  23     1.414e-04  85766121/606355001344
+
+Standard error is just as it is without `--best`, so `matches` still counts all that reach the cutoff:
+
+    tata: cutoff 18, with tail chance 5.927e-04
+    tata: matches 4, windows scored 31, windows skipped 9
+    short: no score meets the rate: the highest, 4, has tail chance 7.384e-02
+    short: matches 0, windows scored 43, windows skipped 5
+
+- **Matches that tie for the highest score are all printed,** since tied scores are always treated
+  alike. So a sequence may have several rows for one motif, and a palindrome has one for each strand.
+- The cutoff still applies, so a sequence with no match has no row. To see a best site however weak it
+  is, give `--rate 1`.
+- Each sequence is judged by itself, even if it shares its name with another.
+- The other commands, `tally` too, exit with 2 if they're given `--best`.
 
 ## Choosing a background
 
@@ -104,6 +129,10 @@ Measuring 3 billion letters that way took 12 s and under 15 MB.
 `tally` finds matches just as `scan` does, in the same time, and doesn't keep them. It does print a row
 for every file, so 50,000 files of 100 letters with hardly a match took 0.9 s, where `scan` took 0.8.
 
+`--best` takes no more memory than `scan` does without it. It scans each sequence once, and then again
+from its first best match to its last. So it takes about the same time if there's one best site, and up
+to twice as long if tied ones lie far apart, as they may in a chromosome.
+
 All other sequences are kept in memory, at a byte for each letter of a long sequence. A scan of 3 billion
 letters with a motif of 15 positions took a minute and 2.9 GB. The longest line is held a second time
 while it's read. Short sequences take more: about 2 bytes a letter for reads of 150 letters, and 3.5
@@ -125,14 +154,17 @@ list of all words ([src/words.stet](src/words.stet)) and the rows that each tabl
 - The cutoff is the lowest attainable score whose tail chance is at most the rate, and there's none
   only if no score qualifies.
 - Under the background, the chance of reaching the cutoff is at most the rate on each strand.
-- `scan` prints a row for each window with no unknown letter that reaches the cutoff, once for each
-  such strand, and no other row. So ties are treated alike. That covers every motif, file and sequence,
-  in that order, and each row has its right place, word and score, and its own motif's tail chance.
-- Each motif's totals are printed, and are right over all the files. The windows with an unknown letter
-  are counted as skipped, and the rest as scored.
+- Without `--best`, `scan` prints a row for each window with no unknown letter that reaches the cutoff,
+  once for each such strand, and no other row. So ties are treated alike. That covers every motif, file
+  and sequence, in that order, and each row has its right place, word and score, and its own motif's
+  tail chance.
+- With `--best`, it prints just those of these rows that have their motif's highest score in their
+  sequence, in the same order. So a sequence with any match has a row, and no tie is left out.
+- Each motif's totals are printed, and are right over all the files, and the same with `--best`. The
+  windows with an unknown letter are counted as skipped, and the rest as scored.
 - `tally` prints a row for each motif and file, in that order, with `scan`'s cutoff. It counts just the
-  matches that `scan` prints, and its windows add up to `scan`'s totals. Its counts of sequences are
-  right, and so are the expected number and the ratio, before they're turned into text.
+  matches that `scan` prints without `--best`, and its windows add up to `scan`'s totals. Its counts of
+  sequences are right, and so are the expected number and the ratio, before they're turned into text.
 - `scores` prints a row for each attainable score of each motif, and `cutoffs` one for each motif.
 - Every FASTA file that's named is read once, even if it has two roles. The background counts the
   letters of just the `--background` files, or of all the files if you choose no background. A base's
@@ -161,13 +193,14 @@ turned into text. So these are only tested:
 - reducing a fraction to its lowest terms, rounding it, and printing a ratio or `NA`
 - the table that `background` prints, the line about each cutoff on standard error, error messages and
   exit codes
-- the memory that a background and `tally` take. Speed is only measured by hand.
+- that `--best` changes nothing else on standard error
+- the memory that a background, `tally` and `--best` take. Speed is only measured by hand.
 
 The tests compare all that each command prints with a model that lists every word, on several motifs
 and files, with T and U mixed, under each kind of background and with the files in every role. They cut
 generated motif files at every byte. They also check the built program against Python: every match in
 40 million letters, all of the half a million rows of a scan in which every window matches, the tallies
-of both, a run with 5,000 files, and the examples on this page.
+and best matches of both, a run with 5,000 files, and the examples on this page.
 
 A few things aren't proved not to crash, and are checked at run time instead: the readers, the counts
 of letters, windows and matches, rounding and reducing a fraction, and the stack that multiplying big

@@ -9,7 +9,7 @@ shown = [
     line.split() for line in (top / "README.md").read_text().splitlines() if line.startswith("    ")
 ]
 starts = [at for at, words in enumerate(shown) if words[0] == "../tmp/motifcut"]
-assert [shown[at][1] for at in starts] == ["scan", "tally"]
+assert [shown[at][1] for at in starts] == ["scan", "scan", "tally"]
 
 for start, end in zip(starts, starts[1:] + [len(shown)]):
     run = subprocess.run(
