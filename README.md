@@ -153,42 +153,46 @@ list of all words ([src/words.stet](src/words.stet)) and the rows that each tabl
   chances are those that listing every word would give.
 - The cutoff is the lowest attainable score whose tail chance is at most the rate, and there's none
   only if no score qualifies.
-- Under the background, the chance of reaching the cutoff is at most the rate on each strand.
+- If letters are drawn independently at the background's frequencies, the chance that one window reaches
+  the cutoff on a given strand is at most the rate. Real DNA, with its repeats, may match more often.
 - Without `--best`, `scan` prints a row for each window with no unknown letter that reaches the cutoff,
   once for each such strand, and no other row. So ties are treated alike. That covers every motif, file
   and sequence, in that order, and each row has its right place, word and score, and its own motif's
   tail chance.
 - With `--best`, it prints just those of these rows that have their motif's highest score in their
   sequence, in the same order. So a sequence with any match has a row, and no tie is left out.
-- Each motif's totals are printed, and are right over all the files, and the same with `--best`. The
+- `scan` prints each motif's totals. They're right over all the files, and the same with `--best`. The
   windows with an unknown letter are counted as skipped, and the rest as scored.
 - `tally` prints a row for each motif and file, in that order, with `scan`'s cutoff. It counts just the
   matches that `scan` prints without `--best`, and its windows add up to `scan`'s totals. Its counts of
   sequences are right, and so are the expected number and the ratio, before they're turned into text.
 - `scores` prints a row for each attainable score of each motif, and `cutoffs` one for each motif.
-- Every FASTA file that's named is read once, even if it has two roles. The background counts the
-  letters of just the `--background` files, or of all the files if you choose no background. A base's
-  weight in it is its count plus its complement's. Under `--gc`, each base has exactly its share.
-- A file's rows in `scan` and `tally` depend on the other files only through the background. A chosen
-  one is worked out from the share, or from the counts of its own files, and nothing else.
-- If a name is repeated in one role, or `scores` or `cutoffs` has both a FASTA argument and a chosen
-  background, or `cutoffs` has neither, no file is read. Otherwise, however many files there are, a
-  command line that has been parsed is refused only if reading one of them fails, or there's no usable
-  background: the `--background` files give some letter no chance, which is always refused, or none
-  was chosen and no sequence has a known letter.
+- Each FASTA name is read once, even if it's both scanned and background. Two spellings of one file
+  count as two files.
+- The background is measured from just the `--background` files, or from all the files if you choose no
+  background. A base's frequency is in proportion to its count plus its complement's. Under `--gc`, each
+  base has exactly its share.
+- A file's rows in `scan` and `tally` depend on the other files only through the background. If you
+  choose one, nothing but your `--gc` share or your `--background` files goes into it.
+- No file is read if a name is given twice in one role, if `scores` or `cutoffs` has both a FASTA
+  argument and a chosen background, or if `cutoffs` has neither.
+- Any other well-formed command, however many files it names, is refused only if a file is unreadable
+  or invalid, or there's no usable background. A background is unusable if the `--background` files
+  give some letter no chance, or if you choose none and no sequence has a known letter.
 - If a file is refused, no result has been printed.
-- The test for overflow fails a table just when some word's positive scores, or its negative ones, add
-  up to more than 64 bits hold. With a table that passes, no score overflows, the search for its cutoff
-  ends, and the report doesn't crash, apart from what's listed below.
+- A table counts as too large just when some word's positive scores, or its negative ones, add up to
+  more than 64 bits hold. With any other table, no score overflows, the search for its cutoff ends, and
+  the report doesn't crash, apart from what's listed below.
 
 The proofs begin with the tables, letters and rate that the readers return, and end where a chance is
 turned into text. So these are only tested:
 
 - reading the command line, the rate, the share and the files, which includes noticing that a file is
   damaged or a table is cut short, and accepting each file that's sound
-- that a file which is only background gets the same counts and refusals as if it were scanned too
-- which base each letter stands for, as U does for T, which is its complement, and which strand is
-  printed as `+`
+- counting the letters of a file that's only background, and refusing it just when it would be refused
+  if it were scanned
+- which letters are unknown, which base each other one stands for, as U does for T, which base is its
+  complement, and which strand is printed as `+`
 - the equal frequencies that `scores` uses with no FASTA
 - reducing a fraction to its lowest terms, rounding it, and printing a ratio or `NA`
 - the table that `background` prints, the line about each cutoff on standard error, error messages and
