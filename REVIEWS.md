@@ -38,3 +38,42 @@ examples/.
    sequences that share a name in one file have rows that can't be told apart, even with `--best`.
 7. **`scan` says "no cutoff" only on standard error.** If that's lost, as with `2>/dev/full`, it exits
    with 0, and its table looks just like one with a cutoff and no match.
+
+## 2027-01-08, at af9b108 (a second look, where the review above didn't go)
+
+**No bug found.** These were tried on the built program:
+
+- One sequence of 4.4 billion letters, wrapped and on one line, with sites planted across 2^31 and 2^32
+  and in the last window. All three were found at the right places, with `--best` and without.
+- Big fractions: 235,007 rows of `scores` and 18,850 cutoffs, for tables of up to 600 positions and
+  `--gc` shares with denominators at 10^15 and next to powers of two. All agreed with Python's.
+- 10,000 randomly damaged motif files, and as many FASTA files. None crashed it, and each FASTA file got
+  the same cutoffs or was refused, whether or not it came through `--background`.
+- Reverse-complemented sequences gave the mirrored rows, with `--best` too. Line lengths from 1 to a
+  million, CR LF, a terminal and a pipe fed a byte at a time changed nothing.
+- Other spellings of the options, paths of 3,000 bytes, names that print alike, `..` through a link, `-`
+  beside `./-` and `/dev/stdin`, closed streams, `2>&1`, a read error midway, a limit on file size, and
+  signals.
+- Size: cutoffs for 2,000 tables of up to 30 positions (27 s) and for 200,000 of 6 (18 s).
+
+### For the owner to decide
+
+The seven points above still stand. None of these gives a wrong answer either, but each could hurt a user.
+
+8. **A quote in a name can hide rows from the next program.** Names are printed as written, so the header
+   `>"my gene"` gives the name `"my`, with its quote left open. Python's `csv` reader then took that row
+   and the two after it for one row, with no warning.
+9. **Sequences that lack a letter can get a cutoff that they can never reach.** With just `TATAAATATAAA`
+   as the FASTA, `cutoffs motifs.txt - -r 1e-50` gives `short` a cutoff of 1 with tail chance 0, and not
+   `none`. NOTES.md allows it, though the same file is refused as a `--background`.
+10. **An aligned FASTA file loses sites.** A gap is an unknown letter, so `TAT-AAA` has no `tata` match,
+    and the site in `---TATAAAC` starts at 4, not 1. The only sign is the count of skipped windows.
+11. **`background`, `scores` and `cutoffs` keep their FASTA arguments in memory,** though they scan
+    nothing. For a billion letters, `cutoffs` took 964 MB, and 13 MB with `-b` before the file.
+    `background` has no `-b`. README.md allows this, but rule 12 in NOTES.md seems not to.
+12. **Two costs are higher than the pages say.** Long sequences can take nearly two bytes a letter, where
+    README.md says one: 909 of 1.1 million letters took 1,806 MB, and 1,000 of a million took 1,002 MB.
+    Rule 12 says that `tally` is no slower than `scan`, but on 500 short files of different lengths it
+    took 0.50 s to `scan`'s 0.43.
+13. **One Latin-1 byte in a comment gets a motif file refused,** as in `# 5´ end`, with no line number.
+    NOTES.md says that such lines are ignored, and a FASTA description may have that byte.
