@@ -757,6 +757,56 @@ test "only scan takes --best, which has no value" with scenarios {
   })
 }
 
+fn follows_background(name: Str) -> CommandResult {
+  advice = "give each its own -b, or put the scanned files first"
+  CommandResult { exit_code: 2, stderr: "motifcut: {name} follows a background file: {advice}\n" }
+}
+
+test "a FASTA argument directly after a background file is refused, before any file is read"
+    with scenarios {
+  with_tool(() => {
+    write_file("m.txt", tc_motif)
+    write_file("a.fa", ">s\nTGTC\n")
+    write_file("c1.fa", ">c1\nACGT\n")
+    write_file("c2.fa", ">c2\nAATT\n")
+    expect run_command("scan m.txt a.fa -b c1.fa c2.fa --rate 1/8") == follows_background("c2.fa")
+    expect run_command("tally m.txt --background missing.fa - --rate 1/8", input: ">s\nTG\n")
+      == follows_background("-")
+    expect run_command("scan x.txt -r 1 -b - 'a b\t.fa' -b c1.fa c2.fa")
+      == follows_background("a b\u{fffd}.fa")
+    expect run_command("scan x.txt -r 1 -b c1.fa x.txt") == follows_background("x.txt")
+    expect run_command("cutoffs x.txt -r 1 -b c1.fa c2.fa")
+      == misuse("a FASTA argument would be ignored, since you chose a background")
+  })
+}
+
+test "the motifs, an option or -- may follow a background file, and anything may follow one word"
+    with scenarios {
+  matches = """
+    {scan_header}
+    tg a.fa s 1 2 + TG 5 4.688e-02 3/64
+    tg a.fa s 3 4 + TC 4 9.375e-02 3/32
+    """
+  counts = """
+    {tally_header}
+    tg a.fa 4 1 1 3 0 2 5.625e-01 9/16 3.556e+00
+    tg c1.fa 4 1 0 3 0 0 5.625e-01 9/16 0.000e+00
+    """
+  with_tool(() => {
+    write_file("m.txt", tc_motif)
+    write_file("a.fa", ">s\nTGTC\n")
+    for name in ["c1.fa", "-b"] { write_file(name, ">c1\nACGT\n") }
+    write_file("c2.fa", ">c2\nAATT\n")
+    outcome = run_command("scan -b c1.fa -b c2.fa m.txt a.fa --rate 1/8")
+    expect outcome.exit_code == 0 and outcome.stdout == tabbed(matches)
+    expect run_command("tally m.txt --rate 1/8 --background=c1.fa a.fa -b c2.fa -- c1.fa")
+      == CommandResult { stdout: tabbed(counts) }
+
+    // After --, even -b is a file to scan.
+    expect run_command("tally -r 1 -- m.txt -b c1.fa c2.fa").exit_code == 0
+  })
+}
+
 test "a table whose totals use all of 64 bits gets an answer" with scenarios {
   (most, least) = (Int.max_value(), Int.min_value())
   expected = """
