@@ -959,6 +959,72 @@ fn expect_model(
     == model.tally(tables, scanned, weights, sixteenths)
 }
 
+// A part of a command line. An option's value is written straight after its `start`.
+table Piece         | start: Str = "" {
+  operand           | _
+  short_background  | "-b "
+  long_background   | "--background "
+  joined_background | "-b"
+  equals_background | "--background="
+  short_rate        | "-r "
+  long_rate         | "--rate "
+  equals_rate       | "--rate="
+  best              | "--best"
+  end_of_options    | "--"
+}
+
+type Pieces = List<(Piece, Bool)> where it.size <= 6
+
+test "in any order of arguments, a FASTA file is refused just if it follows a background file" (
+  drawn: Pieces,
+  dash_at: u8,
+) with scenarios {
+  // Operands come up most, and there are always motifs and a file to scan.
+  var pieces = drawn.flat_map(((piece, has_operand)) => {
+    if has_operand { [piece, Piece.operand] } else { [piece] }
+  })
+
+  while pieces.count(piece => piece == :operand) < 2 { pieces.push(:operand) }
+
+  var line = "", options = "", operands = List<Text>(), refused: Text? = none
+  var has_ended = false, is_after_background = false
+  for at, piece in pieces {
+    name: Text = if at == dash_at % 8 { "-" } else { "f{at}.fa" }
+    if piece == :operand or has_ended {
+      if is_after_background and not operands.is_empty() and refused is none { refused = name }
+      operand: Text = if operands.is_empty() { "m.txt" } else { name }
+      line.add(" {operand}")
+      operands.push(operand)
+    } else {
+      value: Text = match piece {
+        :short_background | :long_background | :joined_background | :equals_background => name
+        :short_rate | :long_rate | :equals_rate => "1/2"
+        :operand | :best | :end_of_options => ""
+      }
+
+      line.add(" {piece.start}{value}")
+      has_ended = piece == :end_of_options
+      if not has_ended { options.add(" {piece.start}{value}") }
+    }
+
+    is_after_background = not has_ended and piece is :short_background | :long_background
+  }
+
+  input = ">in\nTAGC\n"
+  with_tool(() => {
+    for at in 0..pieces.size { write_file("f{at}.fa", ">s\nTAG{"C".repeat(at)}\n") }
+    for command in if pieces.has(:best) { ["scan"] } else { ["scan", "tally"] } {
+      outcome = run_command("{command} --rate=1{line}", input)
+      if refused is some(name) {
+        expect outcome == follows_background(name)
+      } else {
+        expect outcome.exit_code == 0
+        expect outcome == run_command("{command} {operands.join(" ")} --rate=1{options}", input)
+      }
+    }
+  })
+}
+
 type LineEnd = lf | cr_lf | cr
 
 // How one record was saved, before it was joined to the others. Only motif files have comments.
