@@ -24,7 +24,8 @@
    of its scores overflows.
 8. Sound files with different names are all read, once each, however many I give. If I choose no
    background, each is both measured and scanned. If I choose one, each has just the roles in which I
-   name it, and one that has both is still read once.
+   name it, and one that has both is still read once. A FASTA argument directly after `-b FILE` is
+   always refused before any file is read, since a wildcard may have put it there.
 9. Writing U for any T in my sequences changes no answer.
 10. With a background that I choose, a file's rows in `scan` and `tally` are the same whatever other
     files I scan with it.

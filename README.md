@@ -94,6 +94,12 @@ argument, and the scanned files needn't have any known letter. A name may be bot
 background, even a pipe or `-`, and is read once if it's spelled alike in both. It can't be given twice
 in one role.
 
+**Each background file needs its own `-b`.** The shell turns `-b c?.fa` into `-b c1.fa c2.fa`, which would
+scan c2.fa and not measure it. So a FASTA argument, `-` included, that comes directly after `-b FILE` or
+`--background FILE` is a wrong command line. Put the scanned files first, or put an option or `--` between
+the two. MOTIFS may stand in that place, and anything may follow a one-word form such as
+`--background=FILE`.
+
 ## Comparing sets of sequences
 
 Still in examples/, this compares the promoters with some controls, under the controls' background:
@@ -174,8 +180,9 @@ list of all words ([src/words.stet](src/words.stet)) and the rows that each tabl
   base has exactly its share.
 - A file's rows in `scan` and `tally` depend on the other files only through the background. If you
   choose one, nothing but your `--gc` share or your `--background` files goes into it.
-- No file is read if a name is given twice in one role, if `scores` or `cutoffs` has both a FASTA
-  argument and a chosen background, or if `cutoffs` has neither.
+- No file is read if a FASTA argument directly follows `-b FILE`, if a name is given twice in one role,
+  if `scores` or `cutoffs` has both a FASTA argument and a chosen background, or if `cutoffs` has neither.
+  Telling an operand from an option or its value is only tested.
 - Any other well-formed command, however many files it names, is refused only if a file is unreadable
   or invalid, or there's no usable background. A background is unusable if the `--background` files
   give some letter no chance, or if you choose none and no sequence has a known letter.

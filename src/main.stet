@@ -2,6 +2,7 @@ import cli
 import io
 import printf
 import system
+import ./arguments
 import ./background { Background }
 import ./chance { Chance }
 import ./inputs { Choice, InputError }
@@ -180,14 +181,21 @@ fn repeated_name(named: [cli.FileOrDash]) -> Text? {
 }
 
 fn main() -> u8 {
-  // No file is read if a FASTA file is named twice in one role, or would be ignored.
+  // No file is read if a FASTA file is named twice in one role, would be ignored, or follows
+  // `-b FILE`.
   claim before run(command) { command.misuse() is none and command.has_distinct_names() }
+  claim before run(_) {
+    any Env.args returned args { not arguments.has_stray_fasta(args) }
+  }
+
   claim never uses files except [run]
   claim never uses Stdin except [run]
 
   // Any other command is run, however many files it names.
   claim after cli.read<Command> returned command {
-    if command.misuse() is none and command.has_distinct_names() { run(command) called }
+    if command.misuse() is none and command.has_distinct_names() {
+      run(command) called or any Env.args returned args { arguments.has_stray_fasta(args) }
+    }
   }
 
   command = cli.read<Command>("motifcut") catch e { return cli.report(e) }
@@ -195,6 +203,15 @@ fn main() -> u8 {
 
   if (repeated_name(command.fasta()) else repeated_name(command.choice().files)) is some(name) {
     return io.report(2, "motifcut: {system.unquoted_line(name)} is named twice")
+  }
+
+  args = Env.args()
+  if arguments.find_stray_fasta(args) is some(at) {
+    name = printf.replace_control_chars(args[at])
+    return io.report(
+      2,
+      "motifcut: {system.unquoted_line(name)} follows a background file: give each its own -b, or put the scanned files first",
+    )
   }
 
   run(command) catch e {
