@@ -807,6 +807,35 @@ test "the motifs, an option or -- may follow a background file, and anything may
   })
 }
 
+test "a name that has a double quote is quoted in a table, but not on standard error"
+    with scenarios {
+  (motif, file, sequence) = (`"t""g"`, `"a""b.fa"`, `"""my"`)
+  matches = """
+    {scan_header}
+    {motif} {file} {sequence} 1 2 + TG 5 6.250e-02 1/16
+    {motif} {file} 5'utr 1 2 - TG 5 6.250e-02 1/16
+    """
+  totals = """
+    t"g: cutoff 5, with tail chance 6.250e-02
+    t"g: matches 2, windows scored 2, windows skipped 0
+
+    """
+  with_tool(() => {
+    write_file("m.txt", tc_motif.replace("tg", `t"g`))
+    write_file("a\"b.fa", ">\"my gene\"\nTG\n>5'utr\nCA\n")
+    expect run_command(`scan m.txt 'a"b.fa' --gc 0.5 --rate 1/16`)
+      == CommandResult { stdout: tabbed(matches), stderr: totals }
+    expect run_command(`tally m.txt 'a"b.fa' --gc 0.5 --rate 1/32`) == CommandResult {
+      stdout: tabbed("{tally_header}\n{motif} {file} none 2 0 2 0 0 NA NA NA"),
+      stderr: "t\"g: no score meets the rate: the highest, 5, has tail chance 6.250e-02\n",
+    }
+
+    write_file("at.fa", ">w\nAATN\n")
+    expect run_command("cutoffs m.txt at.fa - --rate 1/4", input: ">n\nNN\n")
+      == CommandResult { stdout: tabbed("{cutoffs_header}\n{motif} 4 2 0.000e+00 0/1") }
+  })
+}
+
 test "a table whose totals use all of 64 bits gets an answer" with scenarios {
   (most, least) = (Int.max_value(), Int.min_value())
   expected = """
