@@ -1,4 +1,5 @@
 // These tests run the real main on a simulated machine.
+import csv
 import server/scenarios { CommandResult, run_command, write_file }
 import ./model
 
@@ -861,10 +862,10 @@ type Spelling = Int where 0 <= it < 11
 type SpelledFiles = List<List<List<Spelling>>> where 1 <= it.size <= 3
 type Sixteenths = Int where 0 <= it <= 16
 
-// The names count down, so that sorting by them would show.
+// The names count down, so that sorting by them would show. The second has to be quoted.
 fn tables_of(small_tables: SmallTables) -> List<model.Table> {
   List.filled_by(small_tables.size, at => model.Table {
-    name: "m{9 - at}",
+    name: if at == 1 { `m8"` } else { "m{9 - at}" },
     columns: small_tables[at].map(column => column.map(score => Int(score))),
   })
 }
@@ -986,6 +987,42 @@ fn expect_model(
     == model.scan(tables, scanned, weights, sixteenths, only_best: true)
   expect run_command("tally m.txt {names} {options}", input)
     == model.tally(tables, scanned, weights, sixteenths)
+}
+
+// Most are characters that some table reader gives a meaning to.
+const name_parts: List<Text> = [`"`, "x", ",", `\`, "#", "é"]
+
+type NameChoice = List<u8> where 1 <= it.size <= 4
+
+// Reads a table as a program that honors double quotes would.
+fn read_back(outcome: CommandResult) -> List<List<Text>> {
+  expect outcome.exit_code == 0
+  csv.rows(outcome.stdout, '\t')
+}
+
+test "a table reader gets back every row and every name, from every command" (
+  choices: [NameChoice; 3],
+) with scenarios {
+  plain: List<Text> = ["MOTIF", "FILE", "SEQUENCE"]
+  odd = choices.map(choice => choice.map(at => name_parts[at % name_parts.size]).join(""))
+  with_tool(() => {
+    for names in [copy plain, copy odd] {
+      write_file("{names[0]}.txt", tc_motif.replace("tg", names[0]) + flat_motif)
+      write_file("./{names[1]}", ">{names[2]} described\nTGCA\n>other\nTC\n")
+    }
+
+    for command in ["scores", "cutoffs", "scan", "scan --best", "tally"] {
+      for rate in if command == "scores" { [""] } else { ["-r 1/8", "-r 0"] } {
+        before = run_command("{command} {plain[0]}.txt {plain[1]} {rate}")
+        after = run_command("{command} '{odd[0]}.txt' '{odd[1]}' {rate}")
+        expect read_back(after) == read_back(before).map(row => {
+          row.map(cell => if plain.find(cell) is some(at) { odd[at] } else { cell })
+        })
+
+        expect after.stderr == before.stderr.replace(plain[0], odd[0])
+      }
+    }
+  })
 }
 
 // A part of a command line. An option's value is written straight after its `start`.

@@ -40,7 +40,7 @@ pub fn scores(tables: [Table], weights: Weights) -> CommandResult {
       having = words.filter(word => word.score == score)
       counts = "{having.size} {reaching(words, score).size}"
       chances = "{cells(weight(having), weight(words))} {tail_cells(words, score)}"
-      stdout.add(line("{motif.name} {score} {counts} {chances}"))
+      stdout.add(line("{shown(motif.name)} {score} {counts} {chances}"))
     }
   }
 
@@ -53,9 +53,9 @@ pub fn cutoffs(tables: [Table], weights: Weights, sixteenths: Int) -> CommandRes
     words = words_of(motif, weights)
     if cutoff_of(words, sixteenths) is some(score) {
       count = reaching(words, score).size
-      stdout.add(line("{motif.name} {score} {count} {tail_cells(words, score)}"))
+      stdout.add(line("{shown(motif.name)} {score} {count} {tail_cells(words, score)}"))
     } else {
-      stdout.add(line("{motif.name} none NA NA NA"))
+      stdout.add(line("{shown(motif.name)} none NA NA NA"))
       stderr.add("{motif.name}: {verdict(words, none)}\n")
     }
   }
@@ -90,8 +90,8 @@ pub fn scan(
           for (sign, word) in [("+", copy window), ("-", reverse_complement(window))] {
             score = score_of(motif.columns, word)
             if cutoff is some(lowest) and score >= lowest {
-              place = "{file.name} s{number} {end - width + 1} {end} {sign}"
-              text = line("{motif.name} {place} {word} {score} {tail_cells(words, score)}")
+              place = "{shown(file.name)} s{number} {end - width + 1} {end} {sign}"
+              text = line("{shown(motif.name)} {place} {word} {score} {tail_cells(words, score)}")
               rows.push(Row { score, text })
               matches += 1
             }
@@ -143,10 +143,10 @@ fn tally_row(motif: Table, words: [Word], cutoff: Int?, file: File) -> Text {
   }
 
   counts = "{file.sequences.size} {matched} {scored} {skipped} {matches}"
-  score = cutoff else return "{motif.name} {file.name} none {counts} NA NA NA"
+  score = cutoff else return "{shown(motif.name)} {shown(file.name)} none {counts} NA NA NA"
   (top, bottom) = (2 * scored * weight(reaching(words, score)), weight(words))
   ratio: Text = if top == 0 { "NA" } else { rounded(matches * bottom, top) }
-  "{motif.name} {file.name} {score} {counts} {cells(top, bottom)} {ratio}"
+  "{shown(motif.name)} {shown(file.name)} {score} {counts} {cells(top, bottom)} {ratio}"
 }
 
 fn as_dna(letters: Str) -> Text { letters.upper_ascii().replace("U", "T") }
@@ -206,6 +206,11 @@ fn weight_of(weights: Weights, word: Str) -> Int {
 fn reaching(words: [Word], score: Int) -> List<Word> { words.filter(word => word.score >= score) }
 
 fn weight(words: [Word]) -> Int { words.sum(word => word.weight) }
+
+fn shown(name: Str) -> Text {
+  parts = name.split('"').list()
+  if parts.size == 1 { name } else { `"` + parts.join(`""`) + `"` }
+}
 
 fn line(row: Str) -> Text { row.replace(" ", "\t") + "\n" }
 
