@@ -37,6 +37,8 @@
 14. If a motif has any match in a sequence, `--best` shows that sequence's highest score for it, and no
     lower one. Each sequence is judged by itself, whatever its name.
 15. The matches that `--best` leaves out don't pile up in memory, even those that tie with each other.
+16. A reader of tab-separated text that honors double quotes gets back every row, and every quote in a
+    name.
 
 ## Other rules that a user would notice
 

@@ -28,6 +28,9 @@ and, on standard error, each motif's cutoff and totals:
 `start` and `end` count from 1 on the forward strand, and include both ends. `word` is read on the
 match's own strand. `tail` is the chance that a random word scores at least as much.
 
+In every table, a motif's, file's or sequence's name that has a `"` is printed between double quotes, with
+each of its own doubled, so `"my` is `"""my"`. Other names, and those on standard error, aren't quoted.
+
 | Command | Prints |
 |-|-|
 | `background FASTA...` | each letter's count in the files, and its frequency on both strands together |
@@ -201,6 +204,7 @@ turned into text. So these are only tested:
 - which letters are unknown, which base each other one stands for, as U does for T, which base is its
   complement, and which strand is printed as `+`
 - the equal frequencies that `scores` uses with no FASTA
+- quoting a name, which the tests check by reading each table back with a CSV reader
 - reducing a fraction to its lowest terms, rounding it, and printing a ratio or `NA`
 - the table that `background` prints, the line about each cutoff on standard error, error messages and
   exit codes

@@ -67,7 +67,9 @@ fn print_score(motif: Motif, counts: Distribution, chances: Distribution, level:
   counted = counts.level_of(level.score)
   chance = chance_cells(chances.chance(level.weight))
   tail = chance_cells(chances.chance(level.tail))
-  Console.print("{motif.name}\t{level.score}\t{counted.weight}\t{counted.tail}\t{chance}\t{tail}")
+  Console.print(
+    "{name_cell(motif.name)}\t{level.score}\t{counted.weight}\t{counted.tail}\t{chance}\t{tail}"
+  )
 }
 
 const cutoffs_header = "motif\tcutoff\twords_reaching\ttail\texact_tail"
@@ -95,9 +97,9 @@ fn print_cutoff(motif: Motif, background: Background, rate: Chance) {
   if calibration.cutoff is some(score) {
     counts = Distribution.of_word_counts(motif.columns)
     tail = chance_cells(calibration.tail_chance(score))
-    Console.print("{motif.name}\t{score}\t{counts.level_of(score).tail}\t{tail}")
+    Console.print("{name_cell(motif.name)}\t{score}\t{counts.level_of(score).tail}\t{tail}")
   } else {
-    Console.print("{motif.name}\tnone\tNA\tNA\tNA")
+    Console.print("{name_cell(motif.name)}\tnone\tNA\tNA\tNA")
     io.print_error("{motif.name}: {cutoff_summary(calibration)}")
   }
 }
@@ -268,6 +270,9 @@ fn print_rows(
   claim io.printed()
     == rows_of(motif, calibration, file_name, sequence, matches.map(found => found.hit()))
 
+  // Working these out for each row would slow a scan that has many matches.
+  if matches.is_empty() { return }
+  names = "{name_cell(motif.name)}\t{name_cell(file_name)}\t{name_cell(sequence.name)}"
   for at, found in matches {
     // Each earlier match has its row, and nothing else is out.
     invariant io.printed() == rows_of(
@@ -278,14 +283,14 @@ fn print_rows(
       matches[..at].map(earlier => earlier.hit()),
     )
 
-    print_row(motif, calibration, file_name, sequence, found, edit tails)
+    print_row(motif, calibration, names, sequence, found, edit tails)
   }
 }
 
 fn print_row(
   motif: Motif,
   calibration: Calibration,
-  file_name: Str,
+  names: Str,
   sequence: Sequence,
   found: Match,
   edit tails: Map<Int, Text>,
@@ -294,14 +299,14 @@ fn print_row(
   proved require calibration.chances.has(found.score)
   proved require are_tails_of(tails, calibration)
   claim are_tails_of(tails, calibration)
-  claim io.printed() == match_row(motif, calibration, file_name, sequence, found.hit())
+  claim io.printed() == match_row(motif, calibration, names, sequence, found.hit())
 
   width = motif.columns.size
-  place = "{file_name}\t{sequence.name}\t{found.start + 1}\t{found.start + width}"
+  place = "{found.start + 1}\t{found.start + width}"
   word = found.word(width, sequence.letters)
   tail =
     tails.get_or_insert_by(found.score, () => chance_cells(calibration.tail_chance(found.score)))
-  Console.print("{motif.name}\t{place}\t{found.strand.sign}\t{word}\t{found.score}\t{tail}")
+  Console.print("{names}\t{place}\t{found.strand.sign}\t{word}\t{found.score}\t{tail}")
 }
 
 fn cutoff_summary(calibration: Calibration) -> Text {
@@ -319,3 +324,8 @@ fn cutoff_summary(calibration: Calibration) -> Text {
 
 // A chance takes two columns: one to read or sort by, and one that's exact.
 fn chance_cells(chance: Chance) -> Text { "{chance.rounded()}\t{chance.exact()}" }
+
+// A table reader would take a bare quote for the start of a cell that runs on to the next one.
+fn name_cell(name: Str) -> Text {
+  if name.has('"') { "\"{name.replace(`"`, `""`)}\"" } else { name }
+}

@@ -34,17 +34,17 @@ spec fn score_row(motif: Motif, chances: Distribution, level: Level) -> [u8] {
   reaching = words.tail_weight(motif.columns, [1, 1, 1, 1], level.score)
   chance = known_cells(chances, level.weight) else return []
   tail = known_cells(chances, level.tail) else return []
-  "{motif.name}\t{level.score}\t{having}\t{reaching}\t{chance}\t{tail}\n".bytes
+  "{name_cell(motif.name)}\t{level.score}\t{having}\t{reaching}\t{chance}\t{tail}\n".bytes
 }
 
 spec fn cutoff_row(motif: Motif, background: Background, rate: Chance) -> [u8] {
   opaque
   calibration = known_calibration(motif, background, rate) else return []
-  score = calibration.cutoff else return "{motif.name}\tnone\tNA\tNA\tNA\n".bytes
+  score = calibration.cutoff else return "{name_cell(motif.name)}\tnone\tNA\tNA\tNA\n".bytes
   reaching = words.tail_weight(motif.columns, [1, 1, 1, 1], score)
   if not calibration.chances.has(score) { return [] }
   tail = known_tail(calibration, score) else return []
-  "{motif.name}\t{score}\t{reaching}\t{tail}\n".bytes
+  "{name_cell(motif.name)}\t{score}\t{reaching}\t{tail}\n".bytes
 }
 
 spec fn motif_rows(motif: Motif, sample: Sample, rate: Chance, only_best: Bool) -> [u8] {
@@ -88,13 +88,14 @@ spec fn rows_of(
   sequence: Sequence,
   hits: [Hit],
 ) -> [u8] {
-  hits.flat_map(hit => match_row(motif, calibration, file_name, sequence, hit))
+  names = "{name_cell(motif.name)}\t{name_cell(file_name)}\t{name_cell(sequence.name)}"
+  hits.flat_map(hit => match_row(motif, calibration, names, sequence, hit))
 }
 
 spec fn match_row(
   motif: Motif,
   calibration: Calibration,
-  file_name: Str,
+  names: Str,
   sequence: Sequence,
   hit: Hit,
 ) -> [u8] {
@@ -109,7 +110,7 @@ spec fn match_row(
   if not calibration.chances.has(hit.score) { return [] }
   tail = known_tail(calibration, hit.score) else return []
   word = scan.word_in(sequence.letters[hit.start..end], hit.strand).map(base => base.symbol)
-  "{motif.name}\t{file_name}\t{sequence.name}\t{hit.start + 1}\t{end}\t{hit.strand.sign}\t".bytes
+  "{names}\t{hit.start + 1}\t{end}\t{hit.strand.sign}\t".bytes
     + word
     + "\t{hit.score}\t{tail}\n".bytes
 }
@@ -206,13 +207,13 @@ spec fn tally_row(motif: Motif, calibration: Calibration, file: SequenceFile) ->
   skipped = file_total(:skipped, motif, calibration, file)
   matched = matched_count(motif, calibration, file.sequences)
   counts = "{file.sequences.size}\t{matched}\t{scored}\t{skipped}\t{matches}"
-  score =
-    calibration.cutoff else return "{motif.name}\t{file.name}\tnone\t{counts}\tNA\tNA\tNA\n".bytes
+  score = calibration.cutoff
+    else return "{name_cell(motif.name)}\t{name_cell(file.name)}\tnone\t{counts}\tNA\tNA\tNA\n".bytes
   if not calibration.chances.has(score) { return [] }
   if not (0 <= scored <= 1 << 56 and 0 <= matches <= 1 << 56) { return [] }
   expected = known_expectation(calibration, score, scored) else return []
   ratio = known_ratio(calibration, score, scored, matches) else return []
-  "{motif.name}\t{file.name}\t{score}\t{counts}\t{expected}\t{ratio}\n".bytes
+  "{name_cell(motif.name)}\t{name_cell(file.name)}\t{score}\t{counts}\t{expected}\t{ratio}\n".bytes
 }
 
 spec fn matched_count(motif: Motif, calibration: Calibration, sequences: [Sequence]) -> Int {

@@ -58,9 +58,11 @@ fn print_file_tally(
     expected = expected_matches(scored, calibration.tail_chance(score))
     cells = expectations.get_or_insert_by(scored, () => chance_cells(expected))
     ratio = ratio_cell(matches, expected)
-    Console.print("{motif.name}\t{file.name}\t{score}\t{counts}\t{cells}\t{ratio}")
+    Console.print(
+      "{name_cell(motif.name)}\t{name_cell(file.name)}\t{score}\t{counts}\t{cells}\t{ratio}"
+    )
   } else {
-    Console.print("{motif.name}\t{file.name}\tnone\t{counts}\tNA\tNA\tNA")
+    Console.print("{name_cell(motif.name)}\t{name_cell(file.name)}\tnone\t{counts}\tNA\tNA\tNA")
   }
 }
 
