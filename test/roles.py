@@ -42,6 +42,11 @@ for header, record in (b">chr\n", line), (b"", b">read\n" + line):
     assert output == expected, output
     assert large < small + 20, (small, large)
 
+# To `background`, `scores` and `cutoffs`, a FASTA argument is only background.
+output, large = run_with_input("cutoffs motif.txt - --rate 1/16", b">chr\n", line * 10_000, 1000)
+assert output.endswith(b"\ntg\t5\t1\t6.000e-02\t3/50\n"), output
+assert large < small + 20, (small, large)
+
 # The same 20 million letters have no match at one rate, and 40 million at the other.
 genome = b">chr\n", (b"AAGGT" * 8 + b"\n") * 5000, 100
 output, sparse = run_with_input("tally motif.txt - --rate 0.07", *genome)
