@@ -89,6 +89,11 @@ fn run(command: Command) {
     named == command.fasta() and choice == command.choice() and inputs.read_sample never called
   }
 
+  // A command that scans nothing keeps no sequence.
+  claim before inputs.read_sample(named, _) {
+    command is :scan(_, _, _, _, _) | :tally(_, _, _, _) or named.is_empty()
+  }
+
   claim if fails { inputs.read_motifs failed _ or inputs.read_sample failed _ }
 
   // The command's report is printed once, and nothing else is.

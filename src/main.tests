@@ -837,6 +837,47 @@ test "a name that has a double quote is quoted in a table, but not on standard e
   })
 }
 
+test "all of a long file is counted, in every role" with scenarios {
+  expected = """
+    letter count frequency exact_frequency
+    A 1000 4.163e-01 500/1201
+    C 200 8.368e-02 201/2402
+    G 1 8.368e-02 201/2402
+    T 0 4.163e-01 500/1201
+    unknown 1 NA NA
+    """
+  with_tool(() => {
+    write_file("long.fa", ">s\n{"A\n".repeat(1000)}{"C\n".repeat(200)}>t\nGN\n")
+    expect run_command("background long.fa") == CommandResult { stdout: tabbed(expected) }
+
+    for (measured, given) in [
+      ("scores m.txt long.fa", "scores m.txt"),
+      ("scores m.txt -b long.fa", "scores m.txt"),
+      ("cutoffs m.txt long.fa -r 1/4", "cutoffs m.txt -r 1/4"),
+      ("scan m.txt s.fa -r 1/4 -b long.fa", "scan m.txt s.fa -r 1/4"),
+      ("tally m.txt long.fa -r 1/4", "tally m.txt long.fa -r 1/4"),
+      ("tally m.txt long.fa -r 1/4 -b long.fa", "tally m.txt long.fa -r 1/4"),
+    ] {
+      outcome = run_command(measured)
+      expect outcome.exit_code == 0 and outcome == run_command("{given} --gc 201/1201")
+    }
+  })
+}
+
+test "a FASTA argument that's only background is refused just as it would be if it were scanned"
+    with scenarios {
+  input = each("", "ACGT", ">s\nNNN", ">\nA", ">s\n{"A\n".repeat(1000)}5")
+  with_tool(() => {
+    for names in ["-", "- x.fa"] {
+      outcome = run_command("scan m.txt {names} -r 1", input)
+      expect outcome.exit_code == 1
+      for command in ["background", "scores m.txt", "cutoffs m.txt -r 1"] {
+        expect run_command("{command} {names}", input) == outcome
+      }
+    }
+  })
+}
+
 test "a table whose totals use all of 64 bits gets an answer" with scenarios {
   (most, least) = (Int.max_value(), Int.min_value())
   expected = """

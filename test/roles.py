@@ -1,10 +1,11 @@
 #!/usr/bin/env python3
-"""Checks what only the built program shows: that it keeps neither a file that's only background nor
-the matches that `tally` counts or `--best` leaves out, and that a pipe can be both scanned and
-measured."""
+"""Checks what only the built program shows: that it counts all of a large background, that it keeps
+neither a file that's only background nor the matches that `tally` counts or `--best` leaves out, and
+that a pipe can be both scanned and measured."""
 import os
 import subprocess
 import threading
+from fractions import Fraction
 
 PROGRAM = os.environ["PROGRAM"]
 
@@ -31,21 +32,39 @@ def run_with_input(command, header, piece, count, ending=b""):
     return output, usage.ru_maxrss / 1024
 
 
-# In each background, 40% of the letters are C or G. The large ones have 200 million letters, as one
-# chromosome and as ten million reads.
-scan = "scan motif.txt a.fa -b - --rate 1/16"
-line = b"AAACCGGTTT" * 2 + b"\n"
-expected, small = run_with_input(scan, b">chr\n", line, 1)
-assert expected.endswith(b"\ntg\ta.fa\ts\t1\t2\t+\tTG\t5\t6.000e-02\t3/50\n"), expected
-for header, record in (b">chr\n", line), (b"", b">read\n" + line):
-    output, large = run_with_input(scan, header, record * 10_000, 1000)
-    assert output == expected, output
-    assert large < small + 20, (small, large)
+# Each of these commands has standard input only as background, and shows the chance of a C.
+with open("c.txt", "w") as file:
+    file.write(">c\nA 0\nC 1\nG 0\nT 0\n")
+measuring = [
+    "background -",
+    "scores c.txt -",
+    "scores c.txt -b -",
+    "cutoffs c.txt - --rate 1/2",
+    "cutoffs c.txt -b - --rate 1/2",
+    "scan c.txt a.fa -b - --rate 1/2",
+    "tally c.txt one.fa -b - --rate 1/2",
+]
 
-# To `background`, `scores` and `cutoffs`, a FASTA argument is only background.
-output, large = run_with_input("cutoffs motif.txt - --rate 1/16", b">chr\n", line * 10_000, 1000)
-assert output.endswith(b"\ntg\t5\t1\t6.000e-02\t3/50\n"), output
-assert large < small + 20, (small, large)
+# tally expects twice the chance from each window, and this has one.
+with open("one.fa", "w") as file:
+    file.write(">s\nA\n")
+
+# The large backgrounds have 200 million letters, as one chromosome and as ten million reads. The last
+# line is unlike the others, so the chance changes if any line isn't counted.
+line = b"AAACCGGTTT" * 2 + b"\n"
+for command in measuring:
+    _, small = run_with_input(command, b">chr\n", line, 1)
+    share = Fraction(80_000_001, 200_000_001)
+    expected = str(share if command.startswith("tally") else share / 2).encode()
+    for header, record in (b">chr\n", line), (b"", b">read\n" + line):
+        output, large = run_with_input(command, header, record * 10_000, 1000, ending=b"G")
+        assert expected in output.split(), (command, output)
+        assert large < small + 20, (command, small, large)
+
+# A file that's scanned too is counted another way.
+for command in "scan c.txt - --rate 1/2 --best", "scan c.txt - -b - --rate 1/2 --best":
+    output, _ = run_with_input(command, b">chr\n", b"AT\n" * 10_000, 1000, ending=b"G")
+    assert output.endswith(b"\t1/40000002\n"), (command, output)
 
 # The same 20 million letters have no match at one rate, and 40 million at the other.
 genome = b">chr\n", (b"AAGGT" * 8 + b"\n") * 5000, 100
