@@ -31,8 +31,8 @@
     files I scan with it.
 11. `tally` counts just the matches that `scan` prints for the same arguments, and its windows add up
     to `scan`'s totals. Those totals, and the rest of standard error, are the same with `--best`.
-12. A file that's only background takes no memory in proportion to its letters, beyond its longest
-    line. `tally` is no slower than `scan`, and its memory doesn't grow with the matches.
+12. Every letter of a file that's only background is counted, and no more than a line of it is kept,
+    whichever command I give it to. `tally` is no slower than `scan`, and its memory doesn't grow with the matches.
 13. Every row that `--best` prints is one that `scan` prints without it, and the rows keep their order.
 14. If a motif has any match in a sequence, `--best` shows that sequence's highest score for it, and no
     lower one. Each sequence is judged by itself, whatever its name.

@@ -1,6 +1,6 @@
 // Reads FASTA files, a line at a time.
 import ./background { Census }
-import ./dna { Letter }
+import ./dna { Base, Letter }
 import ./syntax { SyntaxError }
 
 pub data Sequence { name: Text, letters: List<Letter> }
@@ -30,6 +30,13 @@ pub fn Counter.new() -> Counter {
 }
 
 pub fn Counter.add_line(edit self, line: [u8]) {
+  // However late a line comes, each of its letters is counted, unless it's a header.
+  claim if succeeds {
+    @census.unknown == (old @census).unknown + count_in(line, none) and every base: Base {
+      @census.bases[Int(base)] == (old @census).bases[Int(base)] + count_in(line, base)
+    }
+  }
+
   @line_number += 1
   line_number = @line_number
   if line.strip_prefix(">") is some(header) {
@@ -39,6 +46,12 @@ pub fn Counter.add_line(edit self, line: [u8]) {
     if not @has_sequence { fail missing_header(line_number) }
     each_letter(line, line_number, letter => @census.add_letter(letter))
   }
+}
+
+// How many of a line's letters have this base, or are unknown if it's none.
+spec fn count_in(line: [u8], base: Base?) -> Int {
+  if line.starts_with(">") { return 0 }
+  line.count(byte => not byte.is_space() and dna.letter_of(byte).base == base)
 }
 
 fn missing_header(line_number: Int) -> SyntaxError {

@@ -147,9 +147,36 @@ pub fn read_sample(named: [cli.FileOrDash], choice: Choice) -> Sample {
     }
   }
 
-  background = Background.of(census)
-    else fail InputError { message: "the sequences have no A, C, G or T to measure" }
+  background = Background.of(census) else fail no_bases()
   Sample { files, census, background }
+}
+
+// Measures FASTA arguments that aren't to be scanned, so the sample has no files. Unlike a chosen
+// background, they may give some letter no chance.
+pub fn measure(named: [cli.FileOrDash]) -> Sample {
+  // Every file that's named is counted, once, and no other is read.
+  claim if succeeds {
+    result.files.is_empty()
+      and Background.of(result.census) == result.background
+      and any census_of_each returned parts { result.census.is_sum_of(parts) }
+  }
+
+  claim never uses files except [census_of_each]
+  claim never uses Stdin except [census_of_each]
+  claim before census_of_each(chosen, scanned, _) {
+    identical(chosen, named) and scanned.is_empty() and census_of_each never called
+  }
+
+  // They're refused only if one of them is, or if none has a base.
+  claim if fails {
+    count_letters failed _ or any census_of_each returned parts {
+      every base: Base { parts.sum(part => part.bases[Int(base)]) == 0 }
+    }
+  }
+
+  census = Census.sum_of(census_of_each(named, scanned: [], files: []))
+  background = Background.of(census) else fail no_bases()
+  Sample { files: [], census, background }
 }
 
 // A file that's scanned too isn't read again. `files` has what was read from those in `scanned`.
@@ -296,6 +323,10 @@ fn count_letters(file: cli.FileOrDash) -> Census {
 // This is what a pipe holds if its writer failed to start.
 fn no_sequences(file_name: Str) -> InputError {
   InputError { message: "{file_name}: there are no sequences" }
+}
+
+fn no_bases() -> InputError {
+  InputError { message: "the sequences have no A, C, G or T to measure" }
 }
 
 fn located(file_name: Str, e: SyntaxError) -> InputError {

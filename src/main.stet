@@ -74,27 +74,49 @@ spec fn Command.has_distinct_names(self) -> Bool {
   inputs.are_distinct(@fasta()) and inputs.are_distinct(@choice().files)
 }
 
+spec fn has_read_no_fasta() -> Bool {
+  inputs.read_sample never called and inputs.measure never called
+}
+
 spec fn was_found(background: Background, fasta: [cli.FileOrDash], choice: Choice) -> Bool {
-  any inputs.read_sample(named, chosen) returned sample {
-    named == fasta and chosen == choice and sample.background == background
+  if choice.is_made() {
+    any inputs.read_sample(_, chosen) returned sample {
+      chosen == choice and sample.background == background
+    }
+  } else {
+    any inputs.measure(named) returned sample { named == fasta and sample.background == background }
+  }
+}
+
+// For a command that scans nothing, and so has FASTA arguments only if no background was chosen.
+fn read_background(fasta: [cli.FileOrDash], choice: Choice) -> Background {
+  if choice.is_made() {
+    inputs.read_sample(fasta, choice).background
+  } else {
+    inputs.measure(fasta).background
   }
 }
 
 // Every input is read before anything is printed, so a damaged file never leaves half a table.
 fn run(command: Command) {
+  proved require command.misuse() is none
+
   claim if fails { Console.print never called and io.print_error never called }
 
   // The FASTA files are read once, and nothing but the reading can refuse a command.
   claim before inputs.read_sample(named, choice) {
-    named == command.fasta() and choice == command.choice() and inputs.read_sample never called
+    named == command.fasta() and choice == command.choice() and has_read_no_fasta()
+  }
+
+  claim before inputs.measure(named) { named == command.fasta() and has_read_no_fasta() }
+  claim if fails {
+    inputs.read_motifs failed _ or inputs.read_sample failed _ or inputs.measure failed _
   }
 
   // A command that scans nothing keeps no sequence.
   claim before inputs.read_sample(named, _) {
     command is :scan(_, _, _, _, _) | :tally(_, _, _, _) or named.is_empty()
   }
-
-  claim if fails { inputs.read_motifs failed _ or inputs.read_sample failed _ }
 
   // The command's report is printed once, and nothing else is.
   claim never uses Console except [
@@ -116,9 +138,7 @@ fn run(command: Command) {
 
   // Each report is given all that was read from the files that were named, and the rate as given.
   claim before report.print_background(sample) {
-    command is :background(fasta)
-      and not command.choice().is_made()
-      and inputs.read_sample(fasta) returned sample
+    command is :background(fasta) and inputs.measure(fasta) returned sample
   }
 
   claim before report.print_scores(motifs, background) {
@@ -154,20 +174,20 @@ fn run(command: Command) {
   }
 
   match command {
-    :background(fasta) => report.print_background(inputs.read_sample(fasta, command.choice()))
+    :background(fasta) => report.print_background(inputs.measure(fasta))
     :scores(motif_file, fasta, choice) => {
       motifs = inputs.read_motifs(motif_file)
       background = if fasta.is_empty() and not choice.is_made() {
         Background.uniform()
       } else {
-        inputs.read_sample(fasta, choice).background
+        read_background(fasta, choice)
       }
 
       report.print_scores(motifs, background)
     }
     :cutoffs(motif_file, fasta, limit, choice) => {
       motifs = inputs.read_motifs(motif_file)
-      report.print_cutoffs(motifs, inputs.read_sample(fasta, choice).background, limit.rate)
+      report.print_cutoffs(motifs, read_background(fasta, choice), limit.rate)
     }
     :scan(motif_file, fasta, limit, choice, filter) => {
       motifs = inputs.read_motifs(motif_file)
