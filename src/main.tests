@@ -116,6 +116,27 @@ test "motifs that can't be used are refused" with scenarios {
   })
 }
 
+// This is an acute accent in Latin-1. By itself, it isn't UTF-8.
+const stray_byte: [u8; 1] = [0xb4]
+
+test "a motif file may have a byte that isn't UTF-8 in a comment or a description" with scenarios {
+  (before, after) = each(("# 5", " end\n>ya"), (">ya 5", " end"))
+  with_tool(() => {
+    write_file("x.txt", concat([before, stray_byte, after, motifs.trim_prefix(">ya")]))
+    outcome = run_command("scores x.txt")
+    expect outcome.exit_code == 0 and outcome == run_command("scores m.txt")
+  })
+}
+
+test "a byte that isn't UTF-8 in a motif's name or row is refused, with its line" with scenarios {
+  with_tool(() => {
+    write_file("x.txt", concat(["# 5' end\n>m", stray_byte, "\nA 1\nC 1\nG 1\nT 1\n"]))
+    expect run_command("scores x.txt") == refusal("x.txt:2: the name isn't printable UTF-8 text")
+    write_file("x.txt", concat([">m\nA 1\nC 1 ", stray_byte, "\nG 1\nT 1\n"]))
+    expect run_command("scores x.txt") == refusal("x.txt:3: the row isn't UTF-8 text")
+  })
+}
+
 test "a table that's cut inside its last score is refused" with scenarios {
   with_tool(() => {
     write_file("m.txt", ">m\nA 1 2\nC 0 0\nG 0 0\nT 3 -1")
