@@ -1216,3 +1216,51 @@ test "a file is either refused or read in full, whatever its line ends and where
     }
   })
 }
+
+// Half of the bytes are drawn from beyond ASCII, where few runs of them are UTF-8.
+type OddBytes = List<(u8, Bool)> where it.size <= 6
+
+test "any bytes in a motif file are ignored or refused by where they stand, and a refusal has a line" (
+  drawn: OddBytes,
+  has_cr: Bool,
+) with scenarios {
+  odd = drawn
+    .map(((byte, is_high)) => if is_high { byte | 0x80 } else { byte })
+    .filter(byte => byte != '\n')
+  is_damage = odd.has(0) or odd.has('\r')
+  has_bad_word = odd.words().first() is some(word) and word.utf8() is none
+  lines: List<Text> = ["# before", ">m described", "A 1", "# between", "C 2", "G 3", "T 4"]
+  line_end = if has_cr { "\r\n" } else { "\n" }
+  with_tool(() => {
+    write_file("m.txt", lines.join("\n") + "\n")
+    sound = run_command("scores m.txt")
+    for (at, column, is_free_text) in [
+      (0, 1, true),
+      (3, 4, true),
+      (1, 3, true),
+      (1, 1, false),
+      (2, 1, false),
+      (6, 3, false),
+    ] {
+      // Bytes that begin with a word of UTF-8 may make a sound name or row.
+      if not is_free_text and not has_bad_word { continue }
+
+      var contents = List<u8>()
+      for number, line in lines {
+        contents.extend(
+          if number == at { concat([line[..column], odd, line[column..]]) } else { concat([line]) }
+        )
+        contents.extend(line_end)
+      }
+
+      write_file("m.txt", contents)
+      outcome = run_command("scores m.txt")
+      if is_free_text and not is_damage {
+        expect outcome == sound
+      } else {
+        expect outcome.exit_code == 1 and outcome.stdout == ""
+        expect outcome.stderr.starts_with("motifcut: m.txt:{at + 1}: ")
+      }
+    }
+  })
+}
