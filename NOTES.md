@@ -71,7 +71,8 @@
 - A tab or another control character in a file's name is printed as U+FFFD, so it can't add a column.
 - A table's rows may come in any order, with or without brackets. Lines that begin with `#` are ignored.
 - A header or a comment is refused if it has a zero byte, or a CR before its end, since either may hide
-  lost records.
+  lost records. A comment, or a header after its name, may have bytes that aren't UTF-8. In a name or a
+  table's row, such a byte is refused, with the file and line.
 - A complaint about a file quotes only the first 40 bytes of a long word or name.
 - A file with no motifs or no sequences is an error, and so are sequences that have no known letter
   among them all, unless I choose a background.

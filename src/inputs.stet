@@ -63,9 +63,8 @@ pub fn find_repeat(named: [cli.FileOrDash]) -> Size? {
 
 pub fn read_motifs(file: cli.File) -> List<Motif> {
   name = printf.replace_control_chars(file.text())
-  text = io.reader(file.path()).read_all().into_text()
-    else fail InputError { message: "{name}: the file isn't UTF-8 text" }
-  motifs = motif_file.parse(text) catch e { fail located(name, e) }
+  contents = io.reader(file.path()).read_all()
+  motifs = motif_file.parse(contents) catch e { fail located(name, e) }
   if motifs.is_empty() { fail InputError { message: "{name}: there are no motifs" } }
   motifs
 }

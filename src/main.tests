@@ -110,7 +110,7 @@ test "motifs that can't be used are refused" with scenarios {
     write_file("x.txt", "# nothing yet")
     expect run_command("scores x.txt") == refusal("x.txt: there are no motifs")
     write_file("x.txt", [0xff])
-    expect run_command("scores x.txt") == refusal("x.txt: the file isn't UTF-8 text")
+    expect run_command("scores x.txt") == refusal("x.txt:1: expected a header, such as >name")
     write_file("x.txt", motifs + "\n>next\nA 1\n")
     expect run_command("scores x.txt") == refusal("x.txt:6: next has no row for C")
   })

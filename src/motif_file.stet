@@ -8,7 +8,7 @@
 //
 // The rows may come in any order, and the brackets may be left out. Blank lines, and lines that
 // begin with #, are ignored. A row has to end with a bracket or an LF, since `-12` that's cut short
-// would pass for `-1`.
+// would pass for `-1`. Only names and rows have to be UTF-8.
 import ./dna { Base }
 import ./motif { Column, Motif }
 import ./syntax { SyntaxError, excerpt }
@@ -16,9 +16,11 @@ import ./syntax { SyntaxError, excerpt }
 // A table whose rows are still being read. A row is empty until it has been.
 type Draft { name: Text, line_number: Int, rows: List<List<Int>> = [[], [], [], []] }
 
-pub fn parse(text: Str) -> List<Motif> {
+pub fn parse(contents: [u8]) -> List<Motif> {
   var drafts = List<Draft>(), names = Set<Text>()
-  lines = text.trim_prefix("\u{feff}").lines()
+
+  // An editor may have added a mark to a file that already had one.
+  lines = without_mark(without_mark(contents)).lines()
   for index, untrimmed in lines {
     line = untrimmed.trim()
     line_number = index + 1
@@ -37,9 +39,10 @@ pub fn parse(text: Str) -> List<Motif> {
     } else {
       edit draft = drafts.last()
         else fail SyntaxError { line_number, message: "expected a header, such as >name" }
-      draft.add_row(line, line_number)
+      row = line.utf8() else fail SyntaxError { line_number, message: "the row isn't UTF-8 text" }
+      draft.add_row(row, line_number)
 
-      has_line_end = line_number < lines.size or text.ends_with("\n")
+      has_line_end = line_number < lines.size or contents.ends_with("\n")
       if not has_line_end and not line.ends_with("]") {
         fail SyntaxError {
           line_number,
@@ -51,6 +54,9 @@ pub fn parse(text: Str) -> List<Motif> {
 
   drafts.map(draft => draft.finish())
 }
+
+// Drops a byte-order mark.
+fn without_mark(contents: [u8]) -> [u8] { contents.strip_prefix("\u{feff}") else contents }
 
 fn Draft.add_row(edit self, line: Str, line_number: Int) {
   base = Base.all.first_where(labeled => labeled.symbol == line[0].upper_ascii())

@@ -18,7 +18,8 @@ test "tables are read with or without brackets, and with their rows in any order
     Motif { name: "first", columns: [[2, -1, -1, 0], [-1, 0, 3, -2]] },
     Motif { name: "second", columns: [[1, 2, 3, 4]] },
   ]
-  expect parse(each(text, "\u{feff}" + text.replace("\n", "\r\n"))) == expected
+  marks = "\u{feff}".repeat(each(0, 1, 2))
+  expect parse(marks + each(text, text.replace("\n", "\r\n"))) == expected
 }
 
 // Any table of these is accepted, since it would take 2^32 positions to overflow.
