@@ -142,10 +142,11 @@ for every file, so 50,000 files of 100 letters with hardly a match took 0.9 s, w
 from its first best match to its last. So it takes about the same time if there's one best site, and up
 to twice as long if tied ones lie far apart, as they may in a chromosome.
 
-All other sequences are kept in memory, at a byte for each letter of a long sequence. A scan of 3 billion
-letters with a motif of 15 positions took a minute and 2.9 GB. The longest line is held a second time
-while it's read. Short sequences take more: about 2 bytes a letter for reads of 150 letters, and 3.5
-for reads of 36.
+The sequences that `scan` and `tally` scan are kept in memory, at about a byte for each letter of a long
+sequence, whatever its length. A scan of 3 billion letters with a motif of 15 positions took a minute and
+2.9 GB. While it's read, the longest line is held a second time, and so is one sequence of up to 34 million
+letters. Short sequences take more: about 1.3 bytes a letter for sequences of 1,100 letters, 1.6 for reads
+of 150, and 3.2 for reads of 36.
 
 A cutoff's cost grows with the number of different total scores, and has no limit. With 15 positions
 and scores in the hundreds, it takes 7 ms. With 20 positions and scores in the tens of thousands, it
@@ -210,7 +211,7 @@ turned into text. So these are only tested:
 - the table that `background` prints, the line about each cutoff on standard error, error messages and
   exit codes
 - that `--best` changes nothing else on standard error
-- the memory that a background, `tally` and `--best` take. Speed is only measured by hand.
+- the memory that a background, long sequences, `tally` and `--best` take. Speed is only measured by hand.
 
 The tests compare all that each command prints with a model that lists every word, on several motifs
 and files, with T and U mixed, under each kind of background and with the files in every role. They cut

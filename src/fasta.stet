@@ -13,6 +13,7 @@ pub fn Parser.add_line(edit self, line: [u8]) {
   @line_number += 1
   line_number = @line_number
   if line.strip_prefix(">") is some(header) {
+    @end_sequence()
     @sequences.push(Sequence { name: syntax.record_name(header, line_number), letters: [] })
   } else if not line.trim().is_empty() {
     edit sequence = @sequences.last() else fail missing_header(line_number)
@@ -20,7 +21,20 @@ pub fn Parser.add_line(edit self, line: [u8]) {
   }
 }
 
-pub fn Parser.finish(take self) -> List<Sequence> { take @sequences }
+pub fn Parser.finish(take self) -> List<Sequence> {
+  @end_sequence()
+  take @sequences
+}
+
+// Shrinking a list holds it twice for a moment, which a chromosome can't afford. Nor does it need
+// to, since a list this long takes at most one huge page, of 2 MB, beyond its items.
+const max_letters_to_shrink = 1 << 25
+
+// Frees the room that the last sequence didn't grow into, which may be as much as it has used.
+fn Parser.end_sequence(edit self) {
+  edit sequence = @sequences.last() else return
+  if sequence.letters.size <= max_letters_to_shrink { sequence.letters.shrink_to_fit() }
+}
 
 // Accepts and refuses what a Parser does, but keeps no name or letter, so it can measure a genome.
 pub type Counter { pub readonly census: Census, pub readonly has_sequence: Bool, line_number: Int }
