@@ -2,9 +2,7 @@
 
 ## Open questions about the spec
 
-- The ticket for `--best` speaks of "the match with the highest score", and doesn't say what to do when
-  several have it. SPEC.md says that tied scores are always treated alike, so they're all printed, and a
-  sequence may have several rows for one motif. If just one row is wanted, rule 4 has to change.
+None.
 
 ## Rules that must always hold
 
@@ -32,10 +30,11 @@
 11. `tally` counts just the matches that `scan` prints for the same arguments, and its windows add up
     to `scan`'s totals. Those totals, and the rest of standard error, are the same with `--best`.
 12. Every letter of a file that's only background is counted, and no more than a line of it is kept,
-    whichever command I give it to. `tally` is no slower than `scan`, and its memory doesn't grow with the matches.
+    whichever command I give it to. `tally` is no slower than `scan`, except that it may take a little
+    longer on many short files, since it prints a row for each. Its memory doesn't grow with the matches.
 13. Every row that `--best` prints is one that `scan` prints without it, and the rows keep their order.
 14. If a motif has any match in a sequence, `--best` shows that sequence's highest score for it, and no
-    lower one. Each sequence is judged by itself, whatever its name.
+    lower one, and every match that ties for it. Each sequence is judged by itself, whatever its name.
 15. The matches that `--best` leaves out don't pile up in memory, even those that tie with each other.
 16. A reader of tab-separated text that honors double quotes gets back every row, and every quote in a
     name.

@@ -77,3 +77,8 @@ The seven points above still stand. None of these gives a wrong answer either, b
     took 0.50 s to `scan`'s 0.43.
 13. **One Latin-1 byte in a comment gets a motif file refused,** as in `# 5´ end`, with no line number.
     NOTES.md says that such lines are ignored, and a FASTA description may have that byte.
+
+## What the owner decided
+
+Points 1, 8, 11 and 13, and the memory in 12, have been fixed. `--best` prints every tie (5), and `tally`
+may take a little longer than `scan` on many short files (12). The other points stand as built.
