@@ -195,13 +195,7 @@ fn print_file_matches(
       == (old progress).totals.count(total) + file_total(total, motif, calibration, file)
   }
 
-  for at, sequence in file.sequences {
-    invariant every total: Total {
-      progress.totals.count(total)
-        == (old progress).totals.count(total)
-          + file.sequences[..at].sum(earlier => sequence_total(total, motif, calibration, earlier))
-    }
-
+  for sequence in file.sequences {
     if only_best {
       print_best_matches(motif, calibration, file.name, sequence, edit progress)
     } else {
