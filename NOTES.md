@@ -33,8 +33,8 @@ None.
     whichever command I give it to. `tally` is no slower than `scan`, except that it may take a little
     longer on many short files, since it prints a row for each. Its memory doesn't grow with the matches.
 13. Every row that `--best` prints is one that `scan` prints without it, and the rows keep their order.
-14. If a motif has any match in a sequence, `--best` shows that sequence's highest score for it, and no
-    lower one, and every match that ties for it. Each sequence is judged by itself, whatever its name.
+14. If a motif has any match in a sequence, `--best` shows every match with that sequence's highest
+    score for it, and no lower one. Each sequence is judged by itself, whatever its name.
 15. The matches that `--best` leaves out don't pile up in memory, even those that tie with each other.
 16. A reader of tab-separated text that honors double quotes gets back every row, and every quote in a
     name.

@@ -133,7 +133,8 @@ very few, as it does here.
 ## Time and memory
 
 A file that's only background isn't kept, and takes only the memory of its longest line. That's any FASTA
-argument of `background`, `scores` or `cutoffs`, and a file that's only given to `--background`. Measuring 3 billion letters that way took 12 s and under 15 MB.
+argument of `background`, `scores` or `cutoffs`, and a file that's only given to `--background`.
+Measuring 3 billion letters that way took 12 s and under 15 MB.
 
 `tally` finds matches just as `scan` does, in the same time, and doesn't keep them. It does print a row
 for every file, so 50,000 files of 100 letters with hardly a match took 0.9 s, where `scan` took 0.8.
@@ -182,7 +183,8 @@ list of all words ([src/words.stet](src/words.stet)) and the rows that each tabl
 - The background is measured from just the `--background` files, or from all the files if you choose no
   background. A base's frequency is in proportion to its count plus its complement's. Under `--gc`, each
   base has exactly its share.
-- `background`, `scores` and `cutoffs` never read a file in the way that keeps its sequences.
+- `background`, `scores` and `cutoffs` give their files only to the reader that counts letters, and never
+  to the one that keeps sequences.
 - A file's rows in `scan` and `tally` depend on the other files only through the background. If you
   choose one, nothing but your `--gc` share or your `--background` files goes into it.
 - No file is read if a FASTA argument directly follows `-b FILE`, if a name is given twice in one role,
