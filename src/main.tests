@@ -13,7 +13,7 @@ const sequences = """
   """
 
 // TA scores 4. TG and CA tie with 3, CG scores 2, and no word scores 1.
-const motifs = """
+const ya_motif = """
   >ya
   A [ -2  2 ]
   C [  1 -2 ]
@@ -21,15 +21,81 @@ const motifs = """
   T [  2 -2 ]
   """
 
+// TG scores 5, and TC scores 4.
+const tg_motif = ">tg\nA 0 0\nC 0 1\nG 1 2\nT 3 0\n"
+
+// TG scores 5 here too, but no other letter scores anything.
+const tg_only_motif = ">tg_only\nA 0 0\nC 0 0\nG 0 2\nT 3 0\n"
+
+// CG, which is its own reverse complement, scores 4.
+const cg_motif = ">cg\nA 0 0\nC 2 0\nG 0 2\nT 0 0\n"
+
+// Three of the four words tie for the highest score, so no low rate has a cutoff.
+const flat_motif = ">flat\nA 1\nC 1\nG 1\nT 0\n"
+
+// Runs a scene on a machine that has those sequences in s.fa, and `ya` in m.txt.
 fn with_tool(scene: fn()) {
-  scenarios.run(main, autostart: false, files: [("s.fa", sequences), ("m.txt", motifs)], scene)
+  scenarios.run(main, autostart: false, files: [("s.fa", sequences), ("m.txt", ya_motif)], scene)
 }
+
+// Neither the motifs nor the files are in alphabetical order. `ya` and `aac` can both score 4, with
+// different chances, and each file has a sequence that's named `one`. Together, the files give A
+// and T a chance of 9/26, and C and G of 2/13.
+fn with_several_inputs(scene: fn()) {
+  more_motifs = ">aac\nA 2 1 0\nC 0 0 1\nG 0 0 0\nT 0 0 0\n>flat\nA 5\nC 5\nG 5\nT 5\n"
+  with_tool(() => {
+    write_file("m.txt", "{ya_motif}\n{more_motifs}")
+    write_file("r.fa", ">one\nGTTNAAC\n>three\nCAGC\n")
+    scene()
+  })
+}
+
+fn table_text(motif: model.Table) -> Text {
+  var text = ">{motif.name}\n"
+  for row in 0..4 {
+    scores = motif.columns.map(column => "{column[row]}")
+    text.add("{"ACGT"[row..row + 1]} {scores.join(" ")}\n")
+  }
+
+  text
+}
+
+fn fasta_text(file: model.File) -> Text {
+  var text = ""
+  for number, sequence in file.sequences { text.add(">s{number}\n{sequence}\n") }
+  text
+}
+
+const cutoffs_header = "motif cutoff words_reaching tail exact_tail"
+const scan_header = "motif file sequence start end strand word score tail exact_tail"
+const tally_header = "motif file cutoff sequences sequences_matched scored skipped matches expected exact_expected ratio"
 
 // The output that has these rows, with tabs in place of their spaces.
 fn tabbed(rows: Str) -> Text { rows.replace(" ", "\t") + "\n" }
 
 fn refusal(message: Str) -> CommandResult {
   CommandResult { exit_code: 1, stderr: "motifcut: {message}\n" }
+}
+
+fn misuse(message: Str) -> CommandResult {
+  CommandResult { exit_code: 2, stderr: "motifcut: {message} (see --help)\n" }
+}
+
+fn named_twice(name: Str) -> CommandResult {
+  CommandResult { exit_code: 2, stderr: "motifcut: {name} is named twice\n" }
+}
+
+fn follows_background(name: Str) -> CommandResult {
+  advice = "give each its own -b, or put the scanned files first"
+  CommandResult { exit_code: 2, stderr: "motifcut: {name} follows a background file: {advice}\n" }
+}
+
+// With --best, scan has to print just these rows, and the standard error that it has without.
+fn expect_best(arguments: Str, rows: Str, input: Str = "") {
+  stderr = run_command("scan {arguments}", input).stderr
+  expected = CommandResult { stdout: tabbed("{scan_header}\n{rows}"), stderr }
+  expect run_command("scan {arguments} --best", input) == expected
+  expect run_command("scan --best {arguments}", input) == expected
 }
 
 test "the background counts both strands, and leaves out unknown letters" with scenarios {
@@ -111,7 +177,7 @@ test "motifs that can't be used are refused" with scenarios {
     expect run_command("scores x.txt") == refusal("x.txt: there are no motifs")
     write_file("x.txt", [0xff])
     expect run_command("scores x.txt") == refusal("x.txt:1: expected a header, such as >name")
-    write_file("x.txt", motifs + "\n>next\nA 1\n")
+    write_file("x.txt", ya_motif + "\n>next\nA 1\n")
     expect run_command("scores x.txt") == refusal("x.txt:6: next has no row for C")
   })
 }
@@ -122,7 +188,7 @@ const stray_byte: [u8; 1] = [0xb4]
 test "a motif file may have a byte that isn't UTF-8 in a comment or a description" with scenarios {
   (before, after) = each(("# 5", " end\n>ya"), (">ya 5", " end"))
   with_tool(() => {
-    write_file("x.txt", concat([before, stray_byte, after, motifs.trim_prefix(">ya")]))
+    write_file("x.txt", concat([before, stray_byte, after, ya_motif.trim_prefix(">ya")]))
     outcome = run_command("scores x.txt")
     expect outcome.exit_code == 0 and outcome == run_command("scores m.txt")
   })
@@ -160,8 +226,6 @@ test "a FASTA file in place of the motifs is refused without printing its sequen
   })
 }
 
-const cutoffs_header = "motif cutoff words_reaching tail exact_tail"
-
 test "the cutoff follows the measured background" with scenarios {
   with_tool(() => {
     expect run_command("cutoffs m.txt s.fa --rate 0.245")
@@ -193,8 +257,6 @@ test "a missing or impossible rate is refused" with scenarios {
     expect outcome.exit_code == 2 and outcome.stdout == "" and outcome.stderr.contains("--rate")
   })
 }
-
-const scan_header = "motif file sequence start end strand word score tail exact_tail"
 
 test "matches are printed with their tail chances, and windows are counted" with scenarios {
   expected = """
@@ -229,23 +291,21 @@ test "a motif with no cutoff has no matches, and its windows are still counted" 
   })
 }
 
-const tg_motif = ">tg\nA 0 0\nC 0 0\nG 0 2\nT 3 0\n"
-
 test "RNA is scanned on both strands and printed with T, and its name is left alone"
     with scenarios {
   expected = """
     {scan_header}
-    tg - UTRu 1 2 + TG 5 6.250e-02 1/16
-    tg - UTRu 3 4 - TG 5 6.250e-02 1/16
-    tg - UTRu 6 7 + TG 5 6.250e-02 1/16
+    tg_only - UTRu 1 2 + TG 5 6.250e-02 1/16
+    tg_only - UTRu 3 4 - TG 5 6.250e-02 1/16
+    tg_only - UTRu 6 7 + TG 5 6.250e-02 1/16
     """
   totals = """
-    tg: cutoff 5, with tail chance 6.250e-02
-    tg: matches 3, windows scored 4, windows skipped 2
+    tg_only: cutoff 5, with tail chance 6.250e-02
+    tg_only: matches 3, windows scored 4, windows skipped 2
 
     """
   with_tool(() => {
-    write_file("m.txt", tg_motif)
+    write_file("m.txt", tg_only_motif)
     expect run_command("scan m.txt - --rate 1/16", input: ">UTRu\nUGcaNug\n")
       == CommandResult { stdout: tabbed(expected), stderr: totals }
   })
@@ -268,7 +328,7 @@ test "nothing is printed if the last file is damaged" with scenarios {
 
 test "bare CRs are refused, even where they'd pass for one long comment or header" with scenarios {
   with_tool(() => {
-    write_file("x.txt", "{motifs}\n# from an old Mac\r>next\rA 1\rC 2\rG 3\rT 4\r")
+    write_file("x.txt", "{ya_motif}\n# from an old Mac\r>next\rA 1\rC 2\rG 3\rT 4\r")
     expect run_command("scores x.txt") == refusal("x.txt:6: lines have to end with LF or CR LF")
     expect run_command("background -", input: ">s\nAC\n>\rACGT\r")
       == refusal("-:3: lines have to end with LF or CR LF")
@@ -283,20 +343,8 @@ test "zeros are refused, even where they'd pass for a description or a comment" 
   with_tool(() => {
     expect run_command("scan m.txt - -r 1", input: ">s\nAC\n>t the seco{zeros}")
       == refusal("-:3: {complaint}")
-    write_file("x.txt", "{motifs}\n# The next ta{zeros}")
+    write_file("x.txt", "{ya_motif}\n# The next ta{zeros}")
     expect run_command("scores x.txt") == refusal("x.txt:6: {complaint}")
-  })
-}
-
-// Neither the motifs nor the files are in alphabetical order. `ya` and `aac` can both score 4, with
-// different chances, and each file has a sequence that's named `one`. Together, the files give A
-// and T a chance of 9/26, and C and G of 2/13.
-fn with_several_inputs(scene: fn()) {
-  more_motifs = ">aac\nA 2 1 0\nC 0 0 1\nG 0 0 0\nT 0 0 0\n>flat\nA 5\nC 5\nG 5\nT 5\n"
-  with_tool(() => {
-    write_file("m.txt", "{motifs}\n{more_motifs}")
-    write_file("r.fa", ">one\nGTTNAAC\n>three\nCAGC\n")
-    scene()
   })
 }
 
@@ -380,18 +428,18 @@ test "a file of only unknown letters is scanned, if another has a known one" wit
 test "a genome may come as a file for each chromosome" with scenarios {
   expected = """
     {scan_header}
-    tg chr1.fa chr1 1 2 + TG 5 6.250e-02 1/16
-    tg chr6.fa chr6 1 2 - TG 5 6.250e-02 1/16
-    tg chrM.fa chrM 2 3 + TG 5 6.250e-02 1/16
+    tg_only chr1.fa chr1 1 2 + TG 5 6.250e-02 1/16
+    tg_only chr6.fa chr6 1 2 - TG 5 6.250e-02 1/16
+    tg_only chrM.fa chrM 2 3 + TG 5 6.250e-02 1/16
     """
   totals = """
-    tg: cutoff 5, with tail chance 6.250e-02
-    tg: matches 3, windows scored 25, windows skipped 1
+    tg_only: cutoff 5, with tail chance 6.250e-02
+    tg_only: matches 3, windows scored 25, windows skipped 1
 
     """
   chromosomes = List.filled_by(22, at => "chr{at + 1}") + ["chrX", "chrY", "chrM"]
   with_tool(() => {
-    write_file("m.txt", tg_motif)
+    write_file("m.txt", tg_only_motif)
     for name in chromosomes {
       letters = match name {
         "chr1" => "TG"
@@ -409,13 +457,9 @@ test "a genome may come as a file for each chromosome" with scenarios {
   })
 }
 
-fn named_twice(name: Str) -> CommandResult {
-  CommandResult { exit_code: 2, stderr: "motifcut: {name} is named twice\n" }
-}
-
 test "a FASTA file that's named twice is refused, before any file is read" with scenarios {
   with_tool(() => {
-    write_file("m.txt", tg_motif)
+    write_file("m.txt", tg_only_motif)
     write_file("a.fa", ">a\nTG\n")
     write_file("b.fa", ">b\nCA\n")
     expect run_command("scan m.txt a.fa b.fa a.fa --rate 1/16") == named_twice("a.fa")
@@ -438,14 +482,6 @@ test "names that are spelled differently are separate files, even if they print 
   })
 }
 
-const tc_motif = ">tg\nA 0 0\nC 0 1\nG 1 2\nT 3 0\n"
-const cg_motif = ">cg\nA 0 0\nC 2 0\nG 0 2\nT 0 0\n"
-const flat_motif = ">flat\nA 1\nC 1\nG 1\nT 0\n"
-
-fn misuse(message: Str) -> CommandResult {
-  CommandResult { exit_code: 2, stderr: "motifcut: {message} (see --help)\n" }
-}
-
 test "a share of C and G is a background, however it's written" with scenarios {
   share = each("0.4", "2/5", "4e-1", "0.400000000000000000000000")
   expected = """
@@ -455,7 +491,7 @@ test "a share of C and G is a background, however it's written" with scenarios {
     flat none NA NA NA
     """
   with_tool(() => {
-    write_file("m.txt", tc_motif + cg_motif + flat_motif)
+    write_file("m.txt", tg_motif + cg_motif + flat_motif)
     expect run_command("cutoffs m.txt --gc {share} --rate 0.12") == CommandResult {
       stdout: tabbed(expected),
       stderr: "flat: no score meets the rate: the highest, 1, has tail chance 7.000e-01\n",
@@ -484,7 +520,7 @@ test "a share is above 0 and below 1, and its denominator is at most 10^15" with
 test "with a chosen background, scores and cutoffs refuse a FASTA argument" with scenarios {
   choice = each("--gc 0.4", "-b s.fa", "-b a.fa")
   with_tool(() => {
-    write_file("m.txt", tc_motif)
+    write_file("m.txt", tg_motif)
     write_file("a.fa", ">s\nTGCA\n")
     for command in ["scores", "cutoffs -r 1"] {
       expect run_command("{command} m.txt a.fa {choice}")
@@ -523,7 +559,7 @@ test "the background files are measured together, and the scanned file isn't" wi
     tg a.fa s 3 4 + TC 4 8.642e-02 7/81
     """
   with_tool(() => {
-    write_file("m.txt", tc_motif)
+    write_file("m.txt", tg_motif)
     write_file("a.fa", ">s\nTGTCNTT\n")
     write_file("b1.fa", ">x\nGGCN\n")
     write_file("b2.fa", ">y\ncugcA\nG\n")
@@ -535,7 +571,7 @@ test "the background files are measured together, and the scanned file isn't" wi
 test "a background that gives some letter no chance is refused" with scenarios {
   letters = each("AATTN", "cg", "NNN", "")
   with_tool(() => {
-    write_file("m.txt", tc_motif)
+    write_file("m.txt", tg_motif)
     write_file("a.fa", ">s\nTGCA\n")
     write_file("at.fa", ">x\n{letters}\n")
     for command in ["scores m.txt", "scan m.txt a.fa --rate 1/8", "scan m.txt at.fa -r 1"] {
@@ -592,8 +628,6 @@ test "a background file isn't taken for a scanned one whose name prints alike" w
   })
 }
 
-const tally_header = "motif file cutoff sequences sequences_matched scored skipped matches expected exact_expected ratio"
-
 test "a tally has a row for each motif and file, even with no cutoff" with scenarios {
   expected = """
     {tally_header}
@@ -634,7 +668,7 @@ test "chance may give more than one match, or none, and then there's no ratio" w
 
 test "standard input may be both tallied and measured" with scenarios {
   with_tool(() => {
-    write_file("m.txt", tc_motif)
+    write_file("m.txt", tg_motif)
     write_file("g.fa", ">g\nCCGG\n")
     expect run_command("tally m.txt - -b - -b g.fa --rate 1/8", input: ">s\nUGUA\n")
       == CommandResult {
@@ -667,14 +701,6 @@ test "tally refuses what scan does" with scenarios {
   })
 }
 
-// With --best, scan has to print just these rows, and the standard error that it has without.
-fn expect_best(arguments: Str, rows: Str, input: Str = "") {
-  stderr = run_command("scan {arguments}", input).stderr
-  expected = CommandResult { stdout: tabbed("{scan_header}\n{rows}"), stderr }
-  expect run_command("scan {arguments} --best", input) == expected
-  expect run_command("scan --best {arguments}", input) == expected
-}
-
 test "the best match may be anywhere, on either strand, and a sequence may have none"
     with scenarios {
   rows = """
@@ -683,7 +709,7 @@ test "the best match may be anywhere, on either strand, and a sequence may have 
     tg a.fa back 4 5 - TG 5 6.250e-02 1/16
     """
   with_tool(() => {
-    write_file("m.txt", tc_motif)
+    write_file("m.txt", tg_motif)
     write_file("a.fa", ">first\nTGTCTT\n>last\nTTCTG\n>back\nTCNCA\n>nothing\nCCCC\n")
     expect_best("m.txt a.fa --gc 0.5 --rate 1/4", rows)
   })
@@ -697,7 +723,7 @@ test "all the matches that tie for best are printed, in their usual order" with 
     cg a.fa s 11 12 - CG 4 6.250e-02 1/16
     """
   with_tool(() => {
-    write_file("m.txt", tc_motif + cg_motif)
+    write_file("m.txt", tg_motif + cg_motif)
     write_file("a.fa", ">s\nTCTCNCATGTCG\n")
     expect_best("m.txt a.fa --gc 0.5 --rate 1/2", rows)
   })
@@ -716,7 +742,7 @@ test "best matches are all found, however many blocks of windows come before or 
   start: Text = if before == 0 { "" } else { "TC" + "N".repeat(before - 2) }
   letters = "{start}TG{"N".repeat(apart - 2)}CA{"N".repeat(65_536)}TC"
   with_tool(() => {
-    write_file("m.txt", tc_motif)
+    write_file("m.txt", tg_motif)
     expect_best("m.txt - --gc 0.5 --rate 1/8", rows, input: ">s\n{letters}\n")
   })
 }
@@ -728,7 +754,7 @@ test "sequences that share a name each have their own best match" with scenarios
     tg b.fa s 1 2 - TC 4 1.250e-01 1/8
     """
   with_tool(() => {
-    write_file("m.txt", tc_motif)
+    write_file("m.txt", tg_motif)
     write_file("a.fa", ">s\nTGTC\n>s\nTC\n")
     write_file("b.fa", ">s\nGA\n")
     expect_best("m.txt a.fa b.fa --gc 0.5 --rate 1/8", rows)
@@ -741,7 +767,7 @@ test "each motif has its own best match, unless it has no cutoff" with scenarios
     aac a.fa s 6 8 + AAC 7 1.563e-02 1/64
     """
   with_tool(() => {
-    write_file("m.txt", tc_motif + flat_motif + ">aac\nA 4 2 0\nC 0 0 1\nG 0 0 0\nT 0 0 0\n")
+    write_file("m.txt", tg_motif + flat_motif + ">aac\nA 4 2 0\nC 0 0 1\nG 0 0 0\nT 0 0 0\n")
     write_file("a.fa", ">s\nAAGTGAAC\nGC\n")
     expect_best("m.txt a.fa --rate 1/8", rows)
   })
@@ -757,7 +783,7 @@ test "at a rate of 1, a sequence has a best match if any of its windows is score
 
 test "the best match is found in standard input that's also measured" with scenarios {
   with_tool(() => {
-    write_file("m.txt", tc_motif)
+    write_file("m.txt", tg_motif)
     write_file("g.fa", ">g\nCCGG\n")
     row = "tg - r 5 6 + TG 5 6.000e-02 3/50"
     expect_best("m.txt - -b - -b g.fa --rate 1/8", row, input: ">r\nucuaug\n")
@@ -779,15 +805,10 @@ test "only scan takes --best, which has no value" with scenarios {
   })
 }
 
-fn follows_background(name: Str) -> CommandResult {
-  advice = "give each its own -b, or put the scanned files first"
-  CommandResult { exit_code: 2, stderr: "motifcut: {name} follows a background file: {advice}\n" }
-}
-
 test "a FASTA argument directly after a background file is refused, before any file is read"
     with scenarios {
   with_tool(() => {
-    write_file("m.txt", tc_motif)
+    write_file("m.txt", tg_motif)
     write_file("a.fa", ">s\nTGTC\n")
     write_file("c1.fa", ">c1\nACGT\n")
     write_file("c2.fa", ">c2\nAATT\n")
@@ -815,7 +836,7 @@ test "the motifs, an option or -- may follow a background file, and anything may
     tg c1.fa 4 1 0 3 0 0 5.625e-01 9/16 0.000e+00
     """
   with_tool(() => {
-    write_file("m.txt", tc_motif)
+    write_file("m.txt", tg_motif)
     write_file("a.fa", ">s\nTGTC\n")
     for name in ["c1.fa", "-b"] { write_file(name, ">c1\nACGT\n") }
     write_file("c2.fa", ">c2\nAATT\n")
@@ -843,7 +864,7 @@ test "a name that has a double quote is quoted in a table, but not on standard e
 
     """
   with_tool(() => {
-    write_file("m.txt", tc_motif.replace("tg", `t"g`))
+    write_file("m.txt", tg_motif.replace("tg", `t"g`))
     write_file("a\"b.fa", ">\"my gene\"\nTG\n>5'utr\nCA\n")
     expect run_command(`scan m.txt 'a"b.fa' --gc 0.5 --rate 1/16`)
       == CommandResult { stdout: tabbed(matches), stderr: totals }
@@ -939,22 +960,6 @@ fn files_of(spelled: SpelledFiles) -> List<model.File> {
     last: Text = if at == spelled.size - 1 { "T" } else { "" }
     model.File { name: if at == 0 { "-" } else { "f{9 - at}.fa" }, sequences: texts + [last] }
   })
-}
-
-fn table_text(motif: model.Table) -> Text {
-  var text = ">{motif.name}\n"
-  for row in 0..4 {
-    scores = motif.columns.map(column => "{column[row]}")
-    text.add("{"ACGT"[row..row + 1]} {scores.join(" ")}\n")
-  }
-
-  text
-}
-
-fn fasta_text(file: model.File) -> Text {
-  var text = ""
-  for number, sequence in file.sequences { text.add(">s{number}\n{sequence}\n") }
-  text
 }
 
 // The first file is left for standard input.
@@ -1069,7 +1074,7 @@ test "a table reader gets back every row and every name, from every command" (
   odd = choices.map(choice => choice.map(at => name_parts[at % name_parts.size]).join(""))
   with_tool(() => {
     for names in [copy plain, copy odd] {
-      write_file("{names[0]}.txt", tc_motif.replace("tg", names[0]) + flat_motif)
+      write_file("{names[0]}.txt", tg_motif.replace("tg", names[0]) + flat_motif)
       write_file("./{names[1]}", ">{names[2]} described\nTGCA\n>other\nTC\n")
     }
 
