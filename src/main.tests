@@ -1,10 +1,11 @@
-// These tests run the real main on a simulated machine.
+// What the tests in end_to_end/ share. They run the real main on a simulated machine, and each file
+// there has one subject.
 import csv
 import server/scenarios { CommandResult, run_command, write_file }
 import ./model
 
 // 13 letters are A or T, and 3 are C or G. So A and T have a chance of 13/32, and C and G of 3/32.
-const sequences = """
+pub const sequences = """
   >one first
   TTAGCN
   ctaa
@@ -13,7 +14,7 @@ const sequences = """
   """
 
 // TA scores 4. TG and CA tie with 3, CG scores 2, and no word scores 1.
-const ya_motif = """
+pub const ya_motif = """
   >ya
   A [ -2  2 ]
   C [  1 -2 ]
@@ -22,26 +23,26 @@ const ya_motif = """
   """
 
 // TG scores 5, and TC scores 4.
-const tg_motif = ">tg\nA 0 0\nC 0 1\nG 1 2\nT 3 0\n"
+pub const tg_motif = ">tg\nA 0 0\nC 0 1\nG 1 2\nT 3 0\n"
 
 // TG scores 5 here too, but no other letter scores anything.
-const tg_only_motif = ">tg_only\nA 0 0\nC 0 0\nG 0 2\nT 3 0\n"
+pub const tg_only_motif = ">tg_only\nA 0 0\nC 0 0\nG 0 2\nT 3 0\n"
 
 // CG, which is its own reverse complement, scores 4.
-const cg_motif = ">cg\nA 0 0\nC 2 0\nG 0 2\nT 0 0\n"
+pub const cg_motif = ">cg\nA 0 0\nC 2 0\nG 0 2\nT 0 0\n"
 
 // Three of the four words tie for the highest score, so no low rate has a cutoff.
-const flat_motif = ">flat\nA 1\nC 1\nG 1\nT 0\n"
+pub const flat_motif = ">flat\nA 1\nC 1\nG 1\nT 0\n"
 
 // Runs a scene on a machine that has those sequences in s.fa, and `ya` in m.txt.
-fn with_tool(scene: fn()) {
+pub fn with_tool(scene: fn()) {
   scenarios.run(main, autostart: false, files: [("s.fa", sequences), ("m.txt", ya_motif)], scene)
 }
 
 // Neither the motifs nor the files are in alphabetical order. `ya` and `aac` can both score 4, with
 // different chances, and each file has a sequence that's named `one`. Together, the files give A
 // and T a chance of 9/26, and C and G of 2/13.
-fn with_several_inputs(scene: fn()) {
+pub fn with_several_inputs(scene: fn()) {
   more_motifs = ">aac\nA 2 1 0\nC 0 0 1\nG 0 0 0\nT 0 0 0\n>flat\nA 5\nC 5\nG 5\nT 5\n"
   with_tool(() => {
     write_file("m.txt", "{ya_motif}\n{more_motifs}")
@@ -50,7 +51,7 @@ fn with_several_inputs(scene: fn()) {
   })
 }
 
-fn table_text(motif: model.Table) -> Text {
+pub fn table_text(motif: model.Table) -> Text {
   var text = ">{motif.name}\n"
   for row in 0..4 {
     scores = motif.columns.map(column => "{column[row]}")
@@ -60,38 +61,38 @@ fn table_text(motif: model.Table) -> Text {
   text
 }
 
-fn fasta_text(file: model.File) -> Text {
+pub fn fasta_text(file: model.File) -> Text {
   var text = ""
   for number, sequence in file.sequences { text.add(">s{number}\n{sequence}\n") }
   text
 }
 
-const cutoffs_header = "motif cutoff words_reaching tail exact_tail"
-const scan_header = "motif file sequence start end strand word score tail exact_tail"
-const tally_header = "motif file cutoff sequences sequences_matched scored skipped matches expected exact_expected ratio"
+pub const cutoffs_header = "motif cutoff words_reaching tail exact_tail"
+pub const scan_header = "motif file sequence start end strand word score tail exact_tail"
+pub const tally_header = "motif file cutoff sequences sequences_matched scored skipped matches expected exact_expected ratio"
 
 // The output that has these rows, with tabs in place of their spaces.
-fn tabbed(rows: Str) -> Text { rows.replace(" ", "\t") + "\n" }
+pub fn tabbed(rows: Str) -> Text { rows.replace(" ", "\t") + "\n" }
 
-fn refusal(message: Str) -> CommandResult {
+pub fn refusal(message: Str) -> CommandResult {
   CommandResult { exit_code: 1, stderr: "motifcut: {message}\n" }
 }
 
-fn misuse(message: Str) -> CommandResult {
+pub fn misuse(message: Str) -> CommandResult {
   CommandResult { exit_code: 2, stderr: "motifcut: {message} (see --help)\n" }
 }
 
-fn named_twice(name: Str) -> CommandResult {
+pub fn named_twice(name: Str) -> CommandResult {
   CommandResult { exit_code: 2, stderr: "motifcut: {name} is named twice\n" }
 }
 
-fn follows_background(name: Str) -> CommandResult {
+pub fn follows_background(name: Str) -> CommandResult {
   advice = "give each its own -b, or put the scanned files first"
   CommandResult { exit_code: 2, stderr: "motifcut: {name} follows a background file: {advice}\n" }
 }
 
 // With --best, scan has to print just these rows, and the standard error that it has without.
-fn expect_best(arguments: Str, rows: Str, input: Str = "") {
+pub fn expect_best(arguments: Str, rows: Str, input: Str = "") {
   stderr = run_command("scan {arguments}", input).stderr
   expected = CommandResult { stdout: tabbed("{scan_header}\n{rows}"), stderr }
   expect run_command("scan {arguments} --best", input) == expected
@@ -248,13 +249,6 @@ test "the command says when no score meets the rate" with scenarios {
       stdout: tabbed("{cutoffs_header}\nya none NA NA NA"),
       stderr: "ya: no score meets the rate: the highest, 4, has tail chance 1.650e-01\n",
     }
-  })
-}
-
-test "a missing or impossible rate is refused" with scenarios {
-  with_tool(() => {
-    outcome = run_command("cutoffs m.txt s.fa {each("", "--rate 2", "--rate -0.1", "--rate low")}")
-    expect outcome.exit_code == 2 and outcome.stdout == "" and outcome.stderr.contains("--rate")
   })
 }
 
@@ -457,31 +451,6 @@ test "a genome may come as a file for each chromosome" with scenarios {
   })
 }
 
-test "a FASTA file that's named twice is refused, before any file is read" with scenarios {
-  with_tool(() => {
-    write_file("m.txt", tg_only_motif)
-    write_file("a.fa", ">a\nTG\n")
-    write_file("b.fa", ">b\nCA\n")
-    expect run_command("scan m.txt a.fa b.fa a.fa --rate 1/16") == named_twice("a.fa")
-
-    for command in ["background", "scores x.txt", "cutoffs x.txt -r 1", "scan x.txt -r 1"] {
-      expect run_command("{command} - missing.fa -", input: ">s\nACGT\n") == named_twice("-")
-      expect run_command("{command} a.fa b.fa b.fa a.fa") == named_twice("b.fa")
-      expect run_command("{command} 'a b\t.fa' 'a b\t.fa'") == named_twice("a b\u{fffd}.fa")
-    }
-  })
-}
-
-test "names that are spelled differently are separate files, even if they print alike"
-    with scenarios {
-  with_tool(() => {
-    for name in ["a.fa", "A.fa", "a\t.fa", "a\u{1}.fa"] { write_file(name, ">s\nG\n") }
-    for names in ["a.fa ./a.fa", "a.fa A.fa", "'a\t.fa' 'a\u{1}.fa'"] {
-      expect run_command("background {names}").stdout.contains(tabbed("G 2 5.000e-01 1/2"))
-    }
-  })
-}
-
 test "a share of C and G is a background, however it's written" with scenarios {
   share = each("0.4", "2/5", "4e-1", "0.400000000000000000000000")
   expected = """
@@ -513,28 +482,6 @@ test "a share is above 0 and below 1, and its denominator is at most 10^15" with
 
     for share in ["0", "0/7", "1", "7/7", "1.5", "-0.4", "40%", "1/1000000000000001", "1e-9999"] {
       expect run_command("scores m.txt --gc {share}") == misuse("--gc {complaint}")
-    }
-  })
-}
-
-test "with a chosen background, scores and cutoffs refuse a FASTA argument" with scenarios {
-  choice = each("--gc 0.4", "-b s.fa", "-b a.fa")
-  with_tool(() => {
-    write_file("m.txt", tg_motif)
-    write_file("a.fa", ">s\nTGCA\n")
-    for command in ["scores", "cutoffs -r 1"] {
-      expect run_command("{command} m.txt a.fa {choice}")
-        == misuse("a FASTA argument would be ignored, since you chose a background")
-    }
-  })
-}
-
-test "scan always needs a FASTA argument, and cutoffs does if there's no other background"
-    with scenarios {
-  with_tool(() => {
-    for command in ["cutoffs m.txt -r 1", "scan m.txt -r 1", "scan m.txt -r 1 --gc 0.4"] {
-      expect run_command(command)
-        == misuse("too few arguments for MOTIFS FASTA...: expected at least 2")
     }
   })
 }
@@ -596,26 +543,6 @@ test "a background file is refused like any FASTA file" with scenarios {
     expect run_command("{command} -", input: ">s\nAC\n>t\nAC5")
       == refusal("-:4: column 3 isn't a sequence letter")
     expect run_command("scan m.txt y.fa -r 1 -b x.fa") == refusal("y.fa: no such file or folder")
-  })
-}
-
-test "only one kind of background may be chosen" with scenarios {
-  with_tool(() => {
-    for command in ["scores m.txt", "cutoffs m.txt -r 1", "scan m.txt s.fa -r 1"] {
-      expect run_command("{command} --gc 0.4 -b s.fa")
-        == misuse("--background and --gc can't both be given")
-    }
-  })
-}
-
-test "a name that's repeated in one role is refused, looking at the scanned files first"
-    with scenarios {
-  with_tool(() => {
-    expect run_command("scan x.txt -r 1 -b b.fa -b b.fa a.fa a.fa") == named_twice("a.fa")
-    expect run_command("scan x.txt -r 1 a.fa a.fa --gc 0.4") == named_twice("a.fa")
-    for command in ["scores x.txt", "cutoffs x.txt -r 1", "scan x.txt - -r 1"] {
-      expect run_command("{command} -b a.fa -b - --background - -b a.fa") == named_twice("-")
-    }
   })
 }
 
@@ -787,66 +714,6 @@ test "the best match is found in standard input that's also measured" with scena
     write_file("g.fa", ">g\nCCGG\n")
     row = "tg - r 5 6 + TG 5 6.000e-02 3/50"
     expect_best("m.txt - -b - -b g.fa --rate 1/8", row, input: ">r\nucuaug\n")
-  })
-}
-
-test "only scan takes --best, which has no value" with scenarios {
-  with_tool(() => {
-    for command in [
-      "background s.fa",
-      "scores m.txt",
-      "cutoffs m.txt --gc 0.5 --rate 1/8",
-      "tally m.txt s.fa --rate 1/8",
-    ] {
-      expect run_command("{command} --best") == misuse("unknown option --best")
-    }
-
-    expect run_command("scan m.txt s.fa -r 1 --best=1") == misuse("--best doesn't take a value")
-  })
-}
-
-test "a FASTA argument directly after a background file is refused, before any file is read"
-    with scenarios {
-  with_tool(() => {
-    write_file("m.txt", tg_motif)
-    write_file("a.fa", ">s\nTGTC\n")
-    write_file("c1.fa", ">c1\nACGT\n")
-    write_file("c2.fa", ">c2\nAATT\n")
-    expect run_command("scan m.txt a.fa -b c1.fa c2.fa --rate 1/8") == follows_background("c2.fa")
-    expect run_command("tally m.txt --background missing.fa - --rate 1/8", input: ">s\nTG\n")
-      == follows_background("-")
-    expect run_command("scan x.txt -r 1 -b - 'a b\t.fa' -b c1.fa c2.fa")
-      == follows_background("a b\u{fffd}.fa")
-    expect run_command("scan x.txt -r 1 -b c1.fa x.txt") == follows_background("x.txt")
-    expect run_command("cutoffs x.txt -r 1 -b c1.fa c2.fa")
-      == misuse("a FASTA argument would be ignored, since you chose a background")
-  })
-}
-
-test "the motifs, an option or -- may follow a background file, and anything may follow one word"
-    with scenarios {
-  matches = """
-    {scan_header}
-    tg a.fa s 1 2 + TG 5 4.688e-02 3/64
-    tg a.fa s 3 4 + TC 4 9.375e-02 3/32
-    """
-  counts = """
-    {tally_header}
-    tg a.fa 4 1 1 3 0 2 5.625e-01 9/16 3.556e+00
-    tg c1.fa 4 1 0 3 0 0 5.625e-01 9/16 0.000e+00
-    """
-  with_tool(() => {
-    write_file("m.txt", tg_motif)
-    write_file("a.fa", ">s\nTGTC\n")
-    for name in ["c1.fa", "-b"] { write_file(name, ">c1\nACGT\n") }
-    write_file("c2.fa", ">c2\nAATT\n")
-    outcome = run_command("scan -b c1.fa -b c2.fa m.txt a.fa --rate 1/8")
-    expect outcome.exit_code == 0 and outcome.stdout == tabbed(matches)
-    expect run_command("tally m.txt --rate 1/8 --background=c1.fa a.fa -b c2.fa -- c1.fa")
-      == CommandResult { stdout: tabbed(counts) }
-
-    // After --, even -b is a file to scan.
-    expect run_command("tally -r 1 -- m.txt -b c1.fa c2.fa").exit_code == 0
   })
 }
 
@@ -1087,72 +954,6 @@ test "a table reader gets back every row and every name, from every command" (
         })
 
         expect after.stderr == before.stderr.replace(plain[0], odd[0])
-      }
-    }
-  })
-}
-
-// A part of a command line. An option's value is written straight after its `start`.
-table Piece         | start: Str = "" {
-  operand           | _
-  short_background  | "-b "
-  long_background   | "--background "
-  joined_background | "-b"
-  equals_background | "--background="
-  short_rate        | "-r "
-  long_rate         | "--rate "
-  equals_rate       | "--rate="
-  best              | "--best"
-  end_of_options    | "--"
-}
-
-type Pieces = List<(Piece, Bool)> where it.size <= 6
-
-test "in any order of arguments, a FASTA file is refused just if it follows a background file" (
-  drawn: Pieces,
-  dash_at: u8,
-) with scenarios {
-  // Operands come up most, and there are always motifs and a file to scan.
-  var pieces = drawn.flat_map(((piece, has_operand)) => {
-    if has_operand { [piece, Piece.operand] } else { [piece] }
-  })
-
-  while pieces.count(piece => piece == :operand) < 2 { pieces.push(:operand) }
-
-  var line = "", options = "", operands = List<Text>(), refused: Text? = none
-  var has_ended = false, is_after_background = false
-  for at, piece in pieces {
-    name: Text = if at == dash_at % 8 { "-" } else { "f{at}.fa" }
-    if piece == :operand or has_ended {
-      if is_after_background and not operands.is_empty() and refused is none { refused = name }
-      operand: Text = if operands.is_empty() { "m.txt" } else { name }
-      line.add(" {operand}")
-      operands.push(operand)
-    } else {
-      value: Text = match piece {
-        :short_background | :long_background | :joined_background | :equals_background => name
-        :short_rate | :long_rate | :equals_rate => "1/2"
-        :operand | :best | :end_of_options => ""
-      }
-
-      line.add(" {piece.start}{value}")
-      has_ended = piece == :end_of_options
-      if not has_ended { options.add(" {piece.start}{value}") }
-    }
-
-    is_after_background = not has_ended and piece is :short_background | :long_background
-  }
-
-  input = ">in\nTAGC\n"
-  with_tool(() => {
-    for at in 0..pieces.size { write_file("f{at}.fa", ">s\nTAG{"C".repeat(at)}\n") }
-    for command in if pieces.has(:best) { ["scan"] } else { ["scan", "tally"] } {
-      outcome = run_command("{command} --rate=1{line}", input)
-      if refused is some(name) {
-        expect outcome == follows_background(name)
-      } else {
-        expect outcome.exit_code == 0
-        expect outcome == run_command("{command} {operands.join(" ")} --rate=1{options}", input)
       }
     }
   })
