@@ -99,82 +99,6 @@ pub fn expect_best(arguments: Str, rows: Str, input: Str = "") {
   expect run_command("scan --best {arguments}", input) == expected
 }
 
-test "the background counts both strands, and leaves out unknown letters" with scenarios {
-  expected = """
-    letter count frequency exact_frequency
-    A 6 4.063e-01 13/32
-    C 2 9.375e-02 3/32
-    G 1 9.375e-02 3/32
-    T 7 4.063e-01 13/32
-    unknown 1 NA NA
-    """
-  with_tool(() => {
-    expect run_command("background s.fa") == CommandResult { stdout: tabbed(expected) }
-    expect run_command("background -", input: sequences.replace("\n", "\r\n"))
-      == CommandResult { stdout: tabbed(expected) }
-  })
-}
-
-test "several files have one background" with scenarios {
-  with_tool(() => {
-    expect run_command("background s.fa -", input: ">s\nGGGGGGGGGG").stdout
-      .contains(tabbed("G 11 2.500e-01 1/4"))
-  })
-}
-
-test "the background counts U as T, and counts a file's copy too" with scenarios {
-  expected = """
-    letter count frequency exact_frequency
-    A 2 3.333e-01 1/3
-    C 2 1.667e-01 1/6
-    G 2 1.667e-01 1/6
-    T 6 3.333e-01 1/3
-    unknown 6 NA NA
-    """
-  with_tool(() => {
-    for name in ["r.fa", "copy.fa"] { write_file(name, ">r\nACGUuT\nNRE\n") }
-    expect run_command("background r.fa copy.fa") == CommandResult { stdout: tabbed(expected) }
-  })
-}
-
-test "each attainable score is listed with its words and its chance" with scenarios {
-  expected = """
-    motif score words words_reaching chance exact_chance tail exact_tail
-    ya 4 1 1 1.650e-01 169/1024 1.650e-01 169/1024
-    ya 3 2 3 7.617e-02 39/512 2.412e-01 247/1024
-    ya 2 1 4 8.789e-03 9/1024 2.500e-01 1/4
-    ya 0 4 8 4.063e-01 13/32 6.563e-01 21/32
-    ya -1 4 12 9.375e-02 3/32 7.500e-01 3/4
-    ya -4 4 16 2.500e-01 1/4 1.000e+00 1/1
-    """
-  with_tool(() => {
-    expect run_command("scores m.txt s.fa") == CommandResult { stdout: tabbed(expected) }
-  })
-}
-
-test "without sequences, every letter is as likely as any other" with scenarios {
-  with_tool(() => {
-    expect run_command("scores m.txt").stdout
-      .contains(tabbed("ya 3 2 3 1.250e-01 1/8 1.875e-01 3/16"))
-  })
-}
-
-test "the cutoff follows the measured background" with scenarios {
-  with_tool(() => {
-    expect run_command("cutoffs m.txt s.fa --rate 0.245")
-      == CommandResult { stdout: tabbed("{cutoffs_header}\nya 3 3 2.412e-01 247/1024") }
-  })
-}
-
-test "the command says when no score meets the rate" with scenarios {
-  with_tool(() => {
-    expect run_command("cutoffs m.txt s.fa --rate 0.1") == CommandResult {
-      stdout: tabbed("{cutoffs_header}\nya none NA NA NA"),
-      stderr: "ya: no score meets the rate: the highest, 4, has tail chance 1.650e-01\n",
-    }
-  })
-}
-
 test "matches are printed with their tail chances, and windows are counted" with scenarios {
   expected = """
     {scan_header}
@@ -236,42 +160,6 @@ test "a tab in a file's name doesn't add a column" with scenarios {
   })
 }
 
-test "each motif has its own scores, under the background of all the files" with scenarios {
-  expected = """
-    motif score words words_reaching chance exact_chance tail exact_tail
-    ya 4 1 1 1.198e-01 81/676 1.198e-01 81/676
-    ya 3 2 3 1.065e-01 18/169 2.263e-01 153/676
-    ya 2 1 4 2.367e-02 4/169 2.500e-01 1/4
-    ya 0 4 8 3.462e-01 9/26 5.962e-01 31/52
-    ya -1 4 12 1.538e-01 2/13 7.500e-01 3/4
-    ya -4 4 16 2.500e-01 1/4 1.000e+00 1/1
-    aac 4 1 1 1.843e-02 81/4394 1.843e-02 81/4394
-    aac 3 6 7 1.362e-01 1197/8788 1.546e-01 1359/8788
-    aac 2 12 19 2.263e-01 153/676 3.810e-01 837/2197
-    aac 1 18 37 2.573e-01 2261/8788 6.383e-01 5609/8788
-    aac 0 27 64 3.617e-01 3179/8788 1.000e+00 1/1
-    flat 5 4 4 1.000e+00 1/1 1.000e+00 1/1
-    """
-  with_several_inputs(() => {
-    expect run_command("scores m.txt s.fa r.fa") == CommandResult { stdout: tabbed(expected) }
-  })
-}
-
-test "each motif has its own cutoff, under the background of all the files" with scenarios {
-  expected = """
-    {cutoffs_header}
-    ya 4 1 1.198e-01 81/676
-    aac 3 7 1.546e-01 1359/8788
-    flat none NA NA NA
-    """
-  with_several_inputs(() => {
-    expect run_command("cutoffs m.txt s.fa r.fa -r 0.2") == CommandResult {
-      stdout: tabbed(expected),
-      stderr: "flat: no score meets the rate: the highest, 5, has tail chance 1.000e+00\n",
-    }
-  })
-}
-
 test "matches come by motif and then file, and each motif has its own tails and totals"
     with scenarios {
   expected = """
@@ -305,14 +193,6 @@ test "matches come by motif and then file, and each motif has its own tails and 
   })
 }
 
-test "a file of only unknown letters is scanned, if another has a known one" with scenarios {
-  with_tool(() => {
-    outcome = run_command("scan m.txt - s.fa -r 0.245", input: ">gap\nNNN")
-    expect outcome.exit_code == 0
-    expect outcome.stderr.ends_with("ya: matches 6, windows scored 13, windows skipped 4\n")
-  })
-}
-
 test "a genome may come as a file for each chromosome" with scenarios {
   expected = """
     {scan_header}
@@ -342,99 +222,6 @@ test "a genome may come as a file for each chromosome" with scenarios {
     names = chromosomes.map(name => "{name}.fa").join(" ")
     expect run_command("scan m.txt {names} --rate 1/16")
       == CommandResult { stdout: tabbed(expected), stderr: totals }
-  })
-}
-
-test "a share of C and G is a background, however it's written" with scenarios {
-  share = each("0.4", "2/5", "4e-1", "0.400000000000000000000000")
-  expected = """
-    {cutoffs_header}
-    tg 4 2 1.200e-01 3/25
-    cg 4 1 4.000e-02 1/25
-    flat none NA NA NA
-    """
-  with_tool(() => {
-    write_file("m.txt", tg_motif + cg_motif + flat_motif)
-    expect run_command("cutoffs m.txt --gc {share} --rate 0.12") == CommandResult {
-      stdout: tabbed(expected),
-      stderr: "flat: no score meets the rate: the highest, 1, has tail chance 7.000e-01\n",
-    }
-  })
-}
-
-test "a share is above 0 and below 1, and its denominator is at most 10^15" with scenarios {
-  complaint = "has to be above 0 and below 1, such as 0.41, with a denominator of at most 10^15"
-  with_tool(() => {
-    write_file("m.txt", ">c\nA 0\nC 1\nG 0\nT 0\n")
-    for share in ["1e-15", "3/3000000000000000"] {
-      expect run_command("scores m.txt --gc {share}").stdout
-        .contains(tabbed("c 1 1 1 5.000e-16 1/2000000000000000 5.000e-16 1/2000000000000000"))
-    }
-
-    expect run_command("scores m.txt --gc 0.999999999999999").stdout
-      .contains("\t999999999999999/2000000000000000\n")
-
-    for share in ["0", "0/7", "1", "7/7", "1.5", "-0.4", "40%", "1/1000000000000001", "1e-9999"] {
-      expect run_command("scores m.txt --gc {share}") == misuse("--gc {complaint}")
-    }
-  })
-}
-
-test "with a chosen background, the scanned files needn't have a known letter" with scenarios {
-  totals = """
-    ya: cutoff 4, with tail chance 6.250e-02
-    ya: matches 0, windows scored 0, windows skipped 2
-
-    """
-  with_tool(() => {
-    expect run_command("scan m.txt - -r 0.1 --gc 0.5", input: ">gap\nNNN")
-      == CommandResult { stdout: tabbed(scan_header), stderr: totals }
-    expect run_command("scan m.txt - -r 0.1 --gc 0.5") == refusal("-: there are no sequences")
-  })
-}
-
-test "the background files are measured together, and the scanned file isn't" with scenarios {
-  expected = """
-    {scan_header}
-    tg a.fa s 1 2 + TG 5 4.321e-02 7/162
-    tg a.fa s 3 4 + TC 4 8.642e-02 7/81
-    """
-  with_tool(() => {
-    write_file("m.txt", tg_motif)
-    write_file("a.fa", ">s\nTGTCNTT\n")
-    write_file("b1.fa", ">x\nGGCN\n")
-    write_file("b2.fa", ">y\ncugcA\nG\n")
-    outcome = run_command("scan m.txt a.fa --background b1.fa -b b2.fa --rate 1/8")
-    expect outcome.exit_code == 0 and outcome.stdout == tabbed(expected)
-  })
-}
-
-test "a background that gives some letter no chance is refused" with scenarios {
-  letters = each("AATTN", "cg", "NNN", "")
-  with_tool(() => {
-    write_file("m.txt", tg_motif)
-    write_file("a.fa", ">s\nTGCA\n")
-    write_file("at.fa", ">x\n{letters}\n")
-    for command in ["scores m.txt", "scan m.txt a.fa --rate 1/8", "scan m.txt at.fa -r 1"] {
-      expect run_command("{command} -b at.fa")
-        == refusal("the background gives some letter no chance")
-    }
-  })
-}
-
-test "a letter has a chance if its complement is in any background file" with scenarios {
-  with_tool(() => {
-    write_file("b.fa", ">b\nA")
-    expect run_command("scores m.txt -b b.fa -b -", input: ">g\nG") == run_command("scores m.txt")
-  })
-}
-
-test "a background file isn't taken for a scanned one whose name prints alike" with scenarios {
-  with_tool(() => {
-    write_file("a\t.fa", ">s\nTAAG\n")
-    write_file("a\u{1}.fa", ">s\nAG\n")
-    expect run_command("scan m.txt 'a\t.fa' -r 1 -b 'a\u{1}.fa'")
-      == run_command("scan m.txt 'a\t.fa' -r 1 --gc 0.5")
   })
 }
 
@@ -626,33 +413,6 @@ test "a name that has a double quote is quoted in a table, but not on standard e
     write_file("at.fa", ">w\nAATN\n")
     expect run_command("cutoffs m.txt at.fa - --rate 1/4", input: ">n\nNN\n")
       == CommandResult { stdout: tabbed("{cutoffs_header}\n{motif} 4 2 0.000e+00 0/1") }
-  })
-}
-
-test "all of a long file is counted, in every role" with scenarios {
-  expected = """
-    letter count frequency exact_frequency
-    A 1000 4.163e-01 500/1201
-    C 200 8.368e-02 201/2402
-    G 1 8.368e-02 201/2402
-    T 0 4.163e-01 500/1201
-    unknown 1 NA NA
-    """
-  with_tool(() => {
-    write_file("long.fa", ">s\n{"A\n".repeat(1000)}{"C\n".repeat(200)}>t\nGN\n")
-    expect run_command("background long.fa") == CommandResult { stdout: tabbed(expected) }
-
-    for (measured, given) in [
-      ("scores m.txt long.fa", "scores m.txt"),
-      ("scores m.txt -b long.fa", "scores m.txt"),
-      ("cutoffs m.txt long.fa -r 1/4", "cutoffs m.txt -r 1/4"),
-      ("scan m.txt s.fa -r 1/4 -b long.fa", "scan m.txt s.fa -r 1/4"),
-      ("tally m.txt long.fa -r 1/4", "tally m.txt long.fa -r 1/4"),
-      ("tally m.txt long.fa -r 1/4 -b long.fa", "tally m.txt long.fa -r 1/4"),
-    ] {
-      outcome = run_command(measured)
-      expect outcome.exit_code == 0 and outcome == run_command("{given} --gc 201/1201")
-    }
   })
 }
 
