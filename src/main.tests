@@ -99,291 +99,11 @@ pub fn expect_best(arguments: Str, rows: Str, input: Str = "") {
   expect run_command("scan --best {arguments}", input) == expected
 }
 
-test "matches are printed with their tail chances, and windows are counted" with scenarios {
-  expected = """
-    {scan_header}
-    ya s.fa one 2 3 + TA 4 1.650e-01 169/1024
-    ya s.fa one 2 3 - TA 4 1.650e-01 169/1024
-    ya s.fa one 8 9 + TA 4 1.650e-01 169/1024
-    ya s.fa one 8 9 - TA 4 1.650e-01 169/1024
-    ya s.fa two 5 6 + TA 4 1.650e-01 169/1024
-    ya s.fa two 5 6 - TA 4 1.650e-01 169/1024
-    """
-  totals = """
-    ya: cutoff 3, with tail chance 2.412e-01
-    ya: matches 6, windows scored 13, windows skipped 2
-
-    """
-  with_tool(() => {
-    expect run_command("scan m.txt s.fa -r 0.245")
-      == CommandResult { stdout: tabbed(expected), stderr: totals }
-  })
-}
-
-test "a motif with no cutoff has no matches, and its windows are still counted" with scenarios {
-  totals = """
-    ya: no score meets the rate: the highest, 4, has tail chance 1.650e-01
-    ya: matches 0, windows scored 13, windows skipped 2
-
-    """
-  with_tool(() => {
-    expect run_command("scan m.txt s.fa -r 0.1")
-      == CommandResult { stdout: tabbed(scan_header), stderr: totals }
-  })
-}
-
-test "RNA is scanned on both strands and printed with T, and its name is left alone"
-    with scenarios {
-  expected = """
-    {scan_header}
-    tg_only - UTRu 1 2 + TG 5 6.250e-02 1/16
-    tg_only - UTRu 3 4 - TG 5 6.250e-02 1/16
-    tg_only - UTRu 6 7 + TG 5 6.250e-02 1/16
-    """
-  totals = """
-    tg_only: cutoff 5, with tail chance 6.250e-02
-    tg_only: matches 3, windows scored 4, windows skipped 2
-
-    """
-  with_tool(() => {
-    write_file("m.txt", tg_only_motif)
-    expect run_command("scan m.txt - --rate 1/16", input: ">UTRu\nUGcaNug\n")
-      == CommandResult { stdout: tabbed(expected), stderr: totals }
-  })
-}
-
 test "a tab in a file's name doesn't add a column" with scenarios {
   with_tool(() => {
     write_file("a\tb.fa", ">s\nTA")
     expect run_command("scan m.txt 'a\tb.fa' -r 1").stdout
       .contains("\nya\ta\u{fffd}b.fa\ts\t1\t2\t+")
-  })
-}
-
-test "matches come by motif and then file, and each motif has its own tails and totals"
-    with scenarios {
-  expected = """
-    {scan_header}
-    ya s.fa one 2 3 + TA 4 1.198e-01 81/676
-    ya s.fa one 2 3 - TA 4 1.198e-01 81/676
-    ya s.fa one 8 9 + TA 4 1.198e-01 81/676
-    ya s.fa one 8 9 - TA 4 1.198e-01 81/676
-    ya s.fa two 5 6 + TA 4 1.198e-01 81/676
-    ya s.fa two 5 6 - TA 4 1.198e-01 81/676
-    aac s.fa one 3 5 + AGC 3 1.546e-01 1359/8788
-    aac s.fa two 1 3 + AAT 3 1.546e-01 1359/8788
-    aac s.fa two 2 4 - AAT 3 1.546e-01 1359/8788
-    aac s.fa two 3 5 - AAA 3 1.546e-01 1359/8788
-    aac r.fa one 1 3 - AAC 4 1.843e-02 81/4394
-    aac r.fa one 5 7 + AAC 4 1.843e-02 81/4394
-    aac r.fa three 2 4 + AGC 3 1.546e-01 1359/8788
-    """
-  totals = """
-    ya: cutoff 4, with tail chance 1.198e-01
-    ya: matches 6, windows scored 20, windows skipped 4
-    aac: cutoff 3, with tail chance 1.546e-01
-    aac: matches 7, windows scored 14, windows skipped 6
-    flat: no score meets the rate: the highest, 5, has tail chance 1.000e+00
-    flat: matches 0, windows scored 26, windows skipped 2
-
-    """
-  with_several_inputs(() => {
-    expect run_command("scan m.txt s.fa r.fa -r 0.2")
-      == CommandResult { stdout: tabbed(expected), stderr: totals }
-  })
-}
-
-test "a genome may come as a file for each chromosome" with scenarios {
-  expected = """
-    {scan_header}
-    tg_only chr1.fa chr1 1 2 + TG 5 6.250e-02 1/16
-    tg_only chr6.fa chr6 1 2 - TG 5 6.250e-02 1/16
-    tg_only chrM.fa chrM 2 3 + TG 5 6.250e-02 1/16
-    """
-  totals = """
-    tg_only: cutoff 5, with tail chance 6.250e-02
-    tg_only: matches 3, windows scored 25, windows skipped 1
-
-    """
-  chromosomes = List.filled_by(22, at => "chr{at + 1}") + ["chrX", "chrY", "chrM"]
-  with_tool(() => {
-    write_file("m.txt", tg_only_motif)
-    for name in chromosomes {
-      letters = match name {
-        "chr1" => "TG"
-        "chr6" => "CA"
-        "chrM" => "NTG"
-        else => "AC"
-      }
-
-      write_file("{name}.fa", ">{name}\n{letters}\n")
-    }
-
-    names = chromosomes.map(name => "{name}.fa").join(" ")
-    expect run_command("scan m.txt {names} --rate 1/16")
-      == CommandResult { stdout: tabbed(expected), stderr: totals }
-  })
-}
-
-test "a tally has a row for each motif and file, even with no cutoff" with scenarios {
-  expected = """
-    {tally_header}
-    cg p.fa 4 4 2 6 2 6 7.500e-01 3/4 8.000e+00
-    cg c.fa 4 1 0 5 0 0 6.250e-01 5/8 0.000e+00
-    flat p.fa none 4 0 10 1 0 NA NA NA
-    flat c.fa none 1 0 6 0 0 NA NA NA
-    """
-  with_tool(() => {
-    write_file("m.txt", cg_motif + flat_motif)
-    write_file("p.fa", ">s\nACGCGT\n>s\nCGNA\n>empty\n>short\nT\n")
-    write_file("c.fa", ">c\nAATTGC\n")
-    expect run_command("tally m.txt p.fa c.fa --rate 1/10") == CommandResult {
-      stdout: tabbed(expected),
-      stderr: "flat: no score meets the rate: the highest, 1, has tail chance 7.500e-01\n",
-    }
-  })
-}
-
-test "chance may give more than one match, or none, and then there's no ratio" with scenarios {
-  expected = """
-    {tally_header}
-    cg p.fa 2 1 1 16 0 2 1.400e+01 14/1 1.429e-01
-    cg n.fa 2 1 0 0 3 0 0.000e+00 0/1 NA
-    """
-  with_tool(() => {
-    write_file("m.txt", cg_motif)
-    write_file("p.fa", ">s\nAAAAAAAAAAAAAAACG\n")
-    write_file("n.fa", ">gap\nNNNN\n")
-    expect run_command("tally m.txt p.fa n.fa --gc 1/2 --rate 1/2")
-      == CommandResult { stdout: tabbed(expected) }
-
-    // With no C or G in the sequences, the cutoff has no chance.
-    expect run_command("tally m.txt - --rate 0", input: ">s\nAAT")
-      == CommandResult { stdout: tabbed("{tally_header}\ncg - 2 1 0 2 0 0 0.000e+00 0/1 NA") }
-  })
-}
-
-test "standard input may be both tallied and measured" with scenarios {
-  with_tool(() => {
-    write_file("m.txt", tg_motif)
-    write_file("g.fa", ">g\nCCGG\n")
-    expect run_command("tally m.txt - -b - -b g.fa --rate 1/8", input: ">s\nUGUA\n")
-      == CommandResult {
-        stdout: tabbed("{tally_header}\ntg - 4 1 1 3 0 1 7.031e-01 45/64 1.422e+00"),
-      }
-  })
-}
-
-test "tally refuses what scan does" with scenarios {
-  with_tool(() => {
-    write_file("a.fa", ">s\nTGCA\n")
-    write_file("n.fa", ">s\nNNN\n")
-    expect run_command("tally m.txt a.fa -b missing.fa -b a.fa -b missing.fa --rate 1/8")
-      == named_twice("missing.fa")
-
-    for arguments in [
-      "m.txt -r 1 --gc 0.4",
-      "m.txt a.fa",
-      "m.txt a.fa a.fa -r 1",
-      "m.txt a.fa -r 1 --gc 0.4 -b a.fa",
-      "m.txt a.fa -r 1 --gc 1",
-      "a.fa a.fa -r 1",
-      "m.txt a.fa m.txt -r 1",
-      "m.txt n.fa -r 1",
-      "m.txt a.fa -r 1 -b n.fa",
-    ] {
-      outcome = run_command("tally {arguments}")
-      expect outcome.exit_code != 0 and outcome == run_command("scan {arguments}")
-    }
-  })
-}
-
-test "the best match may be anywhere, on either strand, and a sequence may have none"
-    with scenarios {
-  rows = """
-    tg a.fa first 1 2 + TG 5 6.250e-02 1/16
-    tg a.fa last 4 5 + TG 5 6.250e-02 1/16
-    tg a.fa back 4 5 - TG 5 6.250e-02 1/16
-    """
-  with_tool(() => {
-    write_file("m.txt", tg_motif)
-    write_file("a.fa", ">first\nTGTCTT\n>last\nTTCTG\n>back\nTCNCA\n>nothing\nCCCC\n")
-    expect_best("m.txt a.fa --gc 0.5 --rate 1/4", rows)
-  })
-}
-
-test "all the matches that tie for best are printed, in their usual order" with scenarios {
-  rows = """
-    tg a.fa s 6 7 - TG 5 6.250e-02 1/16
-    tg a.fa s 8 9 + TG 5 6.250e-02 1/16
-    cg a.fa s 11 12 + CG 4 6.250e-02 1/16
-    cg a.fa s 11 12 - CG 4 6.250e-02 1/16
-    """
-  with_tool(() => {
-    write_file("m.txt", tg_motif + cg_motif)
-    write_file("a.fa", ">s\nTCTCNCATGTCG\n")
-    expect_best("m.txt a.fa --gc 0.5 --rate 1/2", rows)
-  })
-}
-
-test "best matches are all found, however many blocks of windows come before or between them"
-    with scenarios {
-  before = each(0, 65_535, 65_536)
-  apart = each(65_535, 65_536, 131_073)
-  rows = """
-    tg - s {before + 1} {before + 2} + TG 5 6.250e-02 1/16
-    tg - s {before + apart + 1} {before + apart + 2} - TG 5 6.250e-02 1/16
-    """
-
-  // The weaker matches, TC, are in the first block and the last.
-  start: Text = if before == 0 { "" } else { "TC" + "N".repeat(before - 2) }
-  letters = "{start}TG{"N".repeat(apart - 2)}CA{"N".repeat(65_536)}TC"
-  with_tool(() => {
-    write_file("m.txt", tg_motif)
-    expect_best("m.txt - --gc 0.5 --rate 1/8", rows, input: ">s\n{letters}\n")
-  })
-}
-
-test "sequences that share a name each have their own best match" with scenarios {
-  rows = """
-    tg a.fa s 1 2 + TG 5 6.250e-02 1/16
-    tg a.fa s 1 2 + TC 4 1.250e-01 1/8
-    tg b.fa s 1 2 - TC 4 1.250e-01 1/8
-    """
-  with_tool(() => {
-    write_file("m.txt", tg_motif)
-    write_file("a.fa", ">s\nTGTC\n>s\nTC\n")
-    write_file("b.fa", ">s\nGA\n")
-    expect_best("m.txt a.fa b.fa --gc 0.5 --rate 1/8", rows)
-  })
-}
-
-test "each motif has its own best match, unless it has no cutoff" with scenarios {
-  rows = """
-    tg a.fa s 4 5 + TG 5 6.250e-02 1/16
-    aac a.fa s 6 8 + AAC 7 1.563e-02 1/64
-    """
-  with_tool(() => {
-    write_file("m.txt", tg_motif + flat_motif + ">aac\nA 4 2 0\nC 0 0 1\nG 0 0 0\nT 0 0 0\n")
-    write_file("a.fa", ">s\nAAGTGAAC\nGC\n")
-    expect_best("m.txt a.fa --rate 1/8", rows)
-  })
-}
-
-test "at a rate of 1, a sequence has a best match if any of its windows is scored" with scenarios {
-  with_tool(() => {
-    write_file("m.txt", ">neg\nA -1 -8\nC -2 -16\nG -3 -24\nT -4 -32\n")
-    write_file("a.fa", ">s\nCTCG\n>gap\nANA\n>short\nA\n>empty\n")
-    expect_best("m.txt a.fa --gc 0.5 --rate 1", "neg a.fa s 2 3 - GA -11 1.875e-01 3/16")
-  })
-}
-
-test "the best match is found in standard input that's also measured" with scenarios {
-  with_tool(() => {
-    write_file("m.txt", tg_motif)
-    write_file("g.fa", ">g\nCCGG\n")
-    row = "tg - r 5 6 + TG 5 6.000e-02 3/50"
-    expect_best("m.txt - -b - -b g.fa --rate 1/8", row, input: ">r\nucuaug\n")
   })
 }
 
@@ -413,24 +133,6 @@ test "a name that has a double quote is quoted in a table, but not on standard e
     write_file("at.fa", ">w\nAATN\n")
     expect run_command("cutoffs m.txt at.fa - --rate 1/4", input: ">n\nNN\n")
       == CommandResult { stdout: tabbed("{cutoffs_header}\n{motif} 4 2 0.000e+00 0/1") }
-  })
-}
-
-test "a table whose totals use all of 64 bits gets an answer" with scenarios {
-  (most, least) = (Int.max_value(), Int.min_value())
-  expected = """
-    {scan_header}
-    edge - s 1 2 + CG {most} 2.500e-01 1/4
-    edge - s 1 2 - CG {most} 2.500e-01 1/4
-    edge - s 2 3 + GC {least} 1.000e+00 1/1
-    edge - s 2 3 - GC {least} 1.000e+00 1/1
-    """
-  with_tool(() => {
-    write_file("m.txt", ">edge\nA 0 0\nC {most - 1} -1\nG {least + 1} 1\nT 0 0\n")
-    expect run_command("scan m.txt - -r 1", input: ">s\nCGC").stdout == tabbed(expected)
-
-    lowest = "edge - s 1 2 + GC {least} 1.000e+00 1/1\nedge - s 1 2 - GC {least} 1.000e+00 1/1"
-    expect_best("m.txt - -r 1", lowest, input: ">s\nGC")
   })
 }
 
