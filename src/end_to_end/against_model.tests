@@ -35,7 +35,7 @@ fn write_inputs(tables: [model.Table], files: [model.File]) {
   for at in 1..files.size { write_file(files[at].name, fasta_text(files[at])) }
 }
 
-// `choice` is the options that choose a background, which should have these weights.
+// `choice` is the options that choose a background, if any, and that should have these weights.
 fn expect_model(
   choice: Str,
   weights: model.Weights,
@@ -46,8 +46,10 @@ fn expect_model(
 ) {
   names = scanned.map(file => file.name).join(" ")
   options = "{choice} --rate {sixteenths}/16"
-  expect run_command("scores m.txt {choice}", input) == model.scores(tables, weights)
-  expect run_command("cutoffs m.txt {options}", input) == model.cutoffs(tables, weights, sixteenths)
+  measured = if choice.is_empty() { names[..] } else { "" }
+  expect run_command("scores m.txt {measured} {choice}", input) == model.scores(tables, weights)
+  expect run_command("cutoffs m.txt {measured} {options}", input)
+    == model.cutoffs(tables, weights, sixteenths)
   expect run_command("scan m.txt {names} {options}", input)
     == model.scan(tables, scanned, weights, sixteenths)
   expect run_command("scan m.txt {names} {options} --best", input)
@@ -65,19 +67,10 @@ test "every command agrees with a model that lists every word" (
   files = files_of(spelled)
   names = files.map(file => file.name).join(" ")
   input = fasta_text(files[0])
-  weights = model.measured(files)
   with_tool(() => {
     write_inputs(tables, files)
     expect run_command("background {names}", input) == model.background(files)
-    expect run_command("scores m.txt {names}", input) == model.scores(tables, weights)
-    expect run_command("cutoffs m.txt {names} --rate {sixteenths}/16", input)
-      == model.cutoffs(tables, weights, sixteenths)
-    expect run_command("scan m.txt {names} --rate {sixteenths}/16", input)
-      == model.scan(tables, files, weights, sixteenths)
-    expect run_command("scan m.txt {names} --rate {sixteenths}/16 --best", input)
-      == model.scan(tables, files, weights, sixteenths, only_best: true)
-    expect run_command("tally m.txt {names} --rate {sixteenths}/16", input)
-      == model.tally(tables, files, weights, sixteenths)
+    expect_model("", model.measured(files), tables, files, sixteenths, input)
   })
 }
 
