@@ -66,6 +66,7 @@ pub fn fasta_text(file: model.File) -> Text {
   text
 }
 
+pub const scores_header = "motif score words words_reaching chance exact_chance tail exact_tail"
 pub const cutoffs_header = "motif cutoff words_reaching tail exact_tail"
 pub const scan_header = "motif file sequence start end strand word score tail exact_tail"
 pub const tally_header = "motif file cutoff sequences sequences_matched scored skipped matches expected exact_expected ratio"

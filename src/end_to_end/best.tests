@@ -30,6 +30,20 @@ test "all the matches that tie for best are printed, in their usual order" with 
   })
 }
 
+test "a palindrome that's best has a row for each strand" with scenarios {
+  rows = """
+    tg a.fa s 1 2 + TG 5 6.250e-02 1/16
+    tg a.fa s 5 6 - TG 5 6.250e-02 1/16
+    cg a.fa s 8 9 + CG 4 6.250e-02 1/16
+    cg a.fa s 8 9 - CG 4 6.250e-02 1/16
+    """
+  with_tool(() => {
+    write_file("m.txt", tg_motif + cg_motif)
+    write_file("a.fa", ">s\nTGTCCATCG\n")
+    expect_best("m.txt a.fa --gc 0.5 --rate 1/2", rows)
+  })
+}
+
 test "best matches are all found, however many blocks of windows come before or between them"
     with scenarios {
   before = each(0, 65_535, 65_536)

@@ -30,7 +30,13 @@ test "only scan takes --best, which has no value" with scenarios {
 test "scan always needs a FASTA argument, and cutoffs does if there's no other background"
     with scenarios {
   with_tool(() => {
-    for command in ["cutoffs m.txt -r 1", "scan m.txt -r 1", "scan m.txt -r 1 --gc 0.4"] {
+    write_file("m.txt", tg_motif)
+    for command in [
+      "cutoffs m.txt -r 1",
+      "cutoffs m.txt --rate 1/8",
+      "scan m.txt -r 1",
+      "scan m.txt -r 1 --gc 0.4",
+    ] {
       expect run_command(command)
         == misuse("too few arguments for MOTIFS FASTA...: expected at least 2")
     }

@@ -1,7 +1,10 @@
-// Which motif files and FASTA files are refused: first each kind, and then what they have in
+// Which motif files and FASTA files are accepted: first each kind, and then what they have in
 // common.
 import server/scenarios { CommandResult, run_command, write_file }
-import ../main { cutoffs_header, fasta_text, refusal, tabbed, table_text, with_tool, ya_motif }
+import ../main {
+  scores_header, tg_motif, cutoffs_header, fasta_text, refusal, tabbed, table_text, with_tool,
+  ya_motif,
+}
 import ../model
 
 test "motifs that can't be used are refused" with scenarios {
@@ -13,6 +16,24 @@ test "motifs that can't be used are refused" with scenarios {
     expect run_command("scores x.txt") == refusal("x.txt:1: expected a header, such as >name")
     write_file("x.txt", ya_motif + "\n>next\nA 1\n")
     expect run_command("scores x.txt") == refusal("x.txt:6: next has no row for C")
+  })
+}
+
+test "a table may be saved on Windows, with its rows in any order and style" with scenarios {
+  saved =
+    "\u{feff}# Saved on Windows.\n>tg and a description\nT [ 3 0 ]\n\ng 1 +2\nA [0 0]\nC 0 1\n"
+  expected = """
+    {scores_header}
+    tg 5 1 1 6.250e-02 1/16 6.250e-02 1/16
+    tg 4 1 2 6.250e-02 1/16 1.250e-01 1/8
+    tg 3 3 5 1.875e-01 3/16 3.125e-01 5/16
+    tg 2 3 8 1.875e-01 3/16 5.000e-01 1/2
+    tg 1 4 12 2.500e-01 1/4 7.500e-01 3/4
+    tg 0 4 16 2.500e-01 1/4 1.000e+00 1/1
+    """
+  with_tool(() => {
+    write_file("m.txt", saved.replace("\n", "\r\n"))
+    expect run_command("scores m.txt") == CommandResult { stdout: tabbed(expected) }
   })
 }
 
@@ -120,6 +141,14 @@ test "sequences that can't be used are refused" with scenarios {
   })
 }
 
+test "sequences are refused if none of their files has a known letter" with scenarios {
+  with_tool(() => {
+    write_file("n.fa", ">gap\nNN-N\n")
+    expect run_command("background n.fa -", input: ">empty\n")
+      == refusal("the sequences have no A, C, G or T to measure")
+  })
+}
+
 test "nothing is printed if the last file is damaged" with scenarios {
   with_tool(() => {
     expect run_command("scan m.txt s.fa - -r 1", input: ">s\nACGT\nAC?")
@@ -135,6 +164,27 @@ test "a background file is refused like any FASTA file" with scenarios {
     expect run_command("{command} -", input: ">s\nAC\n>t\nAC5")
       == refusal("-:4: column 3 isn't a sequence letter")
     expect run_command("scan m.txt y.fa -r 1 -b x.fa") == refusal("y.fa: no such file or folder")
+  })
+}
+
+test "a background file has to begin with a header" with scenarios {
+  with_tool(() => {
+    write_file("m.txt", tg_motif)
+    write_file("a.fa", ">s\nTGTC\n")
+    write_file("bare.fa", "\nACGT\n>s\nAC\n")
+    expect run_command("cutoffs m.txt -b a.fa -b bare.fa --rate 1/8")
+      == refusal("bare.fa:2: expected a header, such as >name")
+  })
+}
+
+test "a damaged file to scan is reported before a damaged background" with scenarios {
+  with_tool(() => {
+    write_file("m.txt", tg_motif)
+    write_file("bad.fa", ">x\n7\n")
+    write_file("a.fa", ">s\nTGTC\n")
+    write_file("b.fa", ">s\nAC\nGT5\n")
+    expect run_command("tally m.txt -b bad.fa --rate 1/8 a.fa b.fa")
+      == refusal("b.fa:3: column 3 isn't a sequence letter")
   })
 }
 

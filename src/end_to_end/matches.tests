@@ -1,6 +1,8 @@
 // The table and the totals that `scan` prints.
 import server/scenarios { CommandResult, run_command, write_file }
-import ../main { expect_best, scan_header, tabbed, tg_only_motif, with_several_inputs, with_tool }
+import ../main {
+  tg_motif, expect_best, scan_header, tabbed, tg_only_motif, with_several_inputs, with_tool,
+}
 
 test "matches are printed with their tail chances, and windows are counted" with scenarios {
   expected = """
@@ -51,6 +53,25 @@ test "RNA is scanned on both strands and printed with T, and its name is left al
   with_tool(() => {
     write_file("m.txt", tg_only_motif)
     expect run_command("scan m.txt - --rate 1/16", input: ">UTRu\nUGcaNug\n")
+      == CommandResult { stdout: tabbed(expected), stderr: totals }
+  })
+}
+
+test "a gap splits a site and counts in its place, and the last rate given counts" with scenarios {
+  expected = """
+    {scan_header}
+    tg - shifted 3 4 + TG 5 6.250e-02 1/16
+    tg - shifted 7 8 - TG 5 6.250e-02 1/16
+    """
+  totals = """
+    tg: cutoff 5, with tail chance 6.250e-02
+    tg: matches 2, windows scored 2, windows skipped 7
+
+    """
+  with_tool(() => {
+    write_file("m.txt", tg_motif)
+    aligned = ">split\nT-G\n>shifted\n--TG*.CA\n"
+    expect run_command("scan m.txt - --rate 1 --gc 0.5 --rate 1/16", input: aligned)
       == CommandResult { stdout: tabbed(expected), stderr: totals }
   })
 }

@@ -1,10 +1,10 @@
 // The tables that `scores` and `cutoffs` print.
-import server/scenarios { CommandResult, run_command }
-import ../main { cutoffs_header, tabbed, with_several_inputs, with_tool }
+import server/scenarios { CommandResult, run_command, write_file }
+import ../main { cutoffs_header, scores_header, tg_motif, tabbed, with_several_inputs, with_tool }
 
 test "each attainable score is listed with its words and its chance" with scenarios {
   expected = """
-    motif score words words_reaching chance exact_chance tail exact_tail
+    {scores_header}
     ya 4 1 1 1.650e-01 169/1024 1.650e-01 169/1024
     ya 3 2 3 7.617e-02 39/512 2.412e-01 247/1024
     ya 2 1 4 8.789e-03 9/1024 2.500e-01 1/4
@@ -24,9 +24,26 @@ test "without sequences, every letter is as likely as any other" with scenarios 
   })
 }
 
+test "a score is listed even if the sequences lack its letters" with scenarios {
+  expected = """
+    {scores_header}
+    tg 5 1 1 0.000e+00 0/1 0.000e+00 0/1
+    tg 4 1 2 0.000e+00 0/1 0.000e+00 0/1
+    tg 3 3 5 5.000e-01 1/2 5.000e-01 1/2
+    tg 2 3 8 0.000e+00 0/1 5.000e-01 1/2
+    tg 1 4 12 0.000e+00 0/1 5.000e-01 1/2
+    tg 0 4 16 5.000e-01 1/2 1.000e+00 1/1
+    """
+  with_tool(() => {
+    write_file("m.txt", tg_motif)
+    write_file("at.fa", ">w\nAATN\n")
+    expect run_command("scores m.txt at.fa") == CommandResult { stdout: tabbed(expected) }
+  })
+}
+
 test "each motif has its own scores, under the background of all the files" with scenarios {
   expected = """
-    motif score words words_reaching chance exact_chance tail exact_tail
+    {scores_header}
     ya 4 1 1 1.198e-01 81/676 1.198e-01 81/676
     ya 3 2 3 1.065e-01 18/169 2.263e-01 153/676
     ya 2 1 4 2.367e-02 4/169 2.500e-01 1/4
