@@ -4,11 +4,11 @@ bits, and checks with Python's own integers that it prints every match, and noth
 Then it checks the rows of `--best`, and the one that `tally` prints."""
 import collections
 import decimal
-import os
 import random
 import re
-import subprocess
 from fractions import Fraction
+
+from support import rows_of, run, write_motifs
 
 WIDTH = 24
 RATE = "1e-6"
@@ -17,10 +17,7 @@ FOUR_DIGITS = decimal.Context(prec=4, rounding=decimal.ROUND_HALF_UP)
 
 rng = random.Random(1)
 columns = [{base: rng.randint(-300, 100) for base in "ACGT"} for _ in range(WIDTH)]
-with open("motif.txt", "w") as file:
-    print(">wide", file=file)
-    for base in "ACGT":
-        print(base, *(column[base] for column in columns), file=file)
+write_motifs("motif.txt", wide=columns)
 
 
 def reverse_complement(word):
@@ -86,11 +83,10 @@ for start in sorted({*likely_starts(columns), *likely_starts(backward_columns)})
         if "N" not in word and score_of(word) >= cutoff:
             expected.append((start + 1, start + WIDTH, strand))
 
-run = subprocess.run(
-    [os.environ["PROGRAM"], "scan", "motif.txt", "-", "--rate", RATE],
-    input=f">chr\n{sequence}\n", capture_output=True, text=True, check=True,
-)
-rows = [line.split("\t") for line in run.stdout.splitlines()[1:]]
+arguments = "motif.txt", "-", "--rate", RATE
+fasta = f">chr\n{sequence}\n"
+scan = run("scan", *arguments, input=fasta)
+rows = rows_of(scan)
 for _, _, _, start, end, strand, word, score, rounded_tail, exact_tail in rows:
     window = sequence[int(start) - 1 : int(end)]
     assert word == (window if strand == "+" else reverse_complement(window)), start
@@ -103,23 +99,17 @@ assert planted <= {(int(row[3]), row[5]) for row in rows}
 
 skipped = 1000 + WIDTH - 1
 scored = len(sequence) - WIDTH + 1 - skipped
-assert run.stderr.startswith(f"wide: cutoff {cutoff},"), run.stderr
+assert scan.stderr.startswith(f"wide: cutoff {cutoff},"), scan.stderr
 totals = f"wide: matches {len(rows)}, windows scored {scored}, windows skipped {skipped}\n"
-assert run.stderr.endswith(totals), run.stderr
+assert scan.stderr.endswith(totals), scan.stderr
 
-best_run = subprocess.run(
-    [*run.args, "--best"], input=f">chr\n{sequence}\n", capture_output=True, text=True, check=True,
-)
-best_rows = [line.split("\t") for line in best_run.stdout.splitlines()[1:]]
+best_scan = run("scan", *arguments, "--best", input=fasta)
+best_rows = rows_of(best_scan)
 assert best_rows == [row for row in rows if int(row[7]) == score_of(best)], best_rows
-assert best_run.stderr == run.stderr, best_run.stderr
+assert best_scan.stderr == scan.stderr, best_scan.stderr
 
-run = subprocess.run(
-    [os.environ["PROGRAM"], "tally", "motif.txt", "-", "--background", "-", "--rate", RATE],
-    input=f">chr\n{sequence}\n", capture_output=True, text=True, check=True,
-)
-_, row = run.stdout.splitlines()
-*counts, rounded_by_chance, exact_by_chance, rounded_ratio = row.split("\t")
+[row] = rows_of(run("tally", *arguments, "--background", "-", input=fasta))
+*counts, rounded_by_chance, exact_by_chance, rounded_ratio = row
 assert counts == list(map(str, ["wide", "-", cutoff, 1, 1, scored, skipped, len(rows)])), counts
 by_chance = 2 * scored * tails[cutoff]
 assert exact_by_chance == f"{by_chance.numerator}/{by_chance.denominator}"

@@ -1,8 +1,8 @@
 #!/usr/bin/env python3
 """Runs the commands that README.md shows, and checks that it shows just what they print."""
-import os
 import pathlib
-import subprocess
+
+from support import run
 
 top = pathlib.Path(__file__).resolve().parent.parent
 shown = [
@@ -12,9 +12,6 @@ starts = [at for at, words in enumerate(shown) if words[0] == "../tmp/motifcut"]
 assert [shown[at][1] for at in starts] == ["scan", "scan", "tally"]
 
 for start, end in zip(starts, starts[1:] + [len(shown)]):
-    run = subprocess.run(
-        [os.environ["PROGRAM"], *shown[start][1:]],
-        cwd=top / "examples", capture_output=True, text=True, check=True,
-    )
-    printed = [line.split() for line in (run.stdout + run.stderr).splitlines()]
+    outcome = run(*shown[start][1:], cwd=top / "examples")
+    printed = [line.split() for line in (outcome.stdout + outcome.stderr).splitlines()]
     assert printed == shown[start + 1 : end], printed
