@@ -3,7 +3,9 @@ its own expected answers."""
 import os
 import subprocess
 
-# A table is a list of columns, each with a score for every base. Here only TG scores 5.
+# A table is a list of columns, each with a score for every base. Each of these is named for its
+# best word.
+C = [{"A": 0, "C": 1, "G": 0, "T": 0}]
 TG = [{"A": 0, "C": 0, "G": 0, "T": 3}, {"A": 0, "C": 0, "G": 2, "T": 0}]
 
 
