@@ -5,20 +5,51 @@ import ./syntax { SyntaxError }
 
 pub data Sequence { name: Text, letters: List<Letter> }
 
-pub type Parser { sequences: List<Sequence>, line_number: Int }
+// A file's lines are given to a Parser if it's to be scanned, and otherwise to a Counter.
+pub trait Reader {
+  add_line(edit self, line: [u8]) fails SyntaxError
+  has_sequence(self) -> Bool
+}
 
-pub fn Parser.new() -> Parser { Parser { sequences: [], line_number: 0 } }
+// How far a reader has come. Both go by this and by `each_letter`, so they refuse the same files.
+type Position { line_number: Int = 0, is_in_sequence: Bool = false }
 
-pub fn Parser.add_line(edit self, line: [u8]) {
+type Line = header(name: Text) | letters | blank
+
+// Moves on to the next line, and says what kind it is.
+fn Position.advance(edit self, line: [u8]) -> Line {
   @line_number += 1
-  line_number = @line_number
   if line.strip_prefix(">") is some(header) {
-    @end_sequence()
-    @sequences.push(Sequence { name: syntax.record_name(header, line_number), letters: [] })
-  } else if not line.trim().is_empty() {
-    edit sequence = @sequences.last() else fail missing_header(line_number)
-    each_letter(line, line_number, letter => sequence.letters.push(letter))
+    @is_in_sequence = true
+    return :header(syntax.record_name(header, @line_number))
   }
+
+  if line.trim().is_empty() { return :blank }
+  if not @is_in_sequence { fail syntax.missing_header(@line_number) }
+  :letters
+}
+
+// Keeps every name and letter.
+pub type Parser { sequences: List<Sequence>, position: Position }
+
+pub fn Parser.new() -> Parser { Parser { sequences: [], position: Position {} } }
+
+pub Parser is Reader {
+  fn add_line(edit self, line: [u8]) {
+    match @position.advance(line) {
+      :header(name) => {
+        @end_sequence()
+        @sequences.push(Sequence { name, letters: [] })
+      }
+      :letters => {
+        edit sequence = @sequences.last() else panic("letters come after a header")
+        each_letter(line, @position.line_number, letter => sequence.letters.push(letter))
+      }
+      :blank => {}
+    }
+  }
+
+  fn has_sequence(self) -> Bool { @position.is_in_sequence }
 }
 
 pub fn Parser.finish(take self) -> List<Sequence> {
@@ -36,40 +67,32 @@ fn Parser.end_sequence(edit self) {
   if sequence.letters.size <= max_letters_to_shrink { sequence.letters.shrink_to_fit() }
 }
 
-// Accepts and refuses what a Parser does, but keeps no name or letter, so it can measure a genome.
-pub type Counter { pub readonly census: Census, pub readonly has_sequence: Bool, line_number: Int }
+// Keeps no name or letter, so it can measure a genome.
+pub type Counter { pub readonly census: Census, position: Position }
 
-pub fn Counter.new() -> Counter {
-  Counter { census: Census {}, has_sequence: false, line_number: 0 }
-}
+pub fn Counter.new() -> Counter { Counter { census: Census {}, position: Position {} } }
 
-pub fn Counter.add_line(edit self, line: [u8]) {
-  // However late a line comes, each of its letters is counted, unless it's a header.
-  claim if succeeds {
-    @census.unknown == (old @census).unknown + count_in(line, none) and every base: Base {
-      @census.bases[Int(base)] == (old @census).bases[Int(base)] + count_in(line, base)
+pub Counter is Reader {
+  fn add_line(edit self, line: [u8]) {
+    // However late a line comes, each of its letters is counted, unless it's a header.
+    claim if succeeds {
+      @census.unknown == (old @census).unknown + count_in(line, none) and every base: Base {
+        @census.bases[Int(base)] == (old @census).bases[Int(base)] + count_in(line, base)
+      }
+    }
+
+    if @position.advance(line) is :letters {
+      each_letter(line, @position.line_number, letter => @census.add_letter(letter))
     }
   }
 
-  @line_number += 1
-  line_number = @line_number
-  if line.strip_prefix(">") is some(header) {
-    _ = syntax.record_name(header, line_number)
-    @has_sequence = true
-  } else if not line.trim().is_empty() {
-    if not @has_sequence { fail missing_header(line_number) }
-    each_letter(line, line_number, letter => @census.add_letter(letter))
-  }
+  fn has_sequence(self) -> Bool { @position.is_in_sequence }
 }
 
 // How many of a line's letters have this base, or are unknown if it's none.
 spec fn count_in(line: [u8], base: Base?) -> Int {
   if line.starts_with(">") { return 0 }
   line.count(byte => not byte.is_space() and dna.letter_of(byte).base == base)
-}
-
-fn missing_header(line_number: Int) -> SyntaxError {
-  SyntaxError { line_number, message: "expected a header, such as >name" }
 }
 
 // A table, since a branch on each byte's base would usually be mispredicted.

@@ -99,9 +99,10 @@ test "a counter refuses the lines that a parser does, and counts the letters tha
     counter.add_line(line)
   }
 
+  expect parser.has_sequence() == counter.has_sequence()
   sequences = parser.finish()
   letters = sequences.flat_map(sequence => sequence.letters)
-  expect counter.has_sequence == not sequences.is_empty()
+  expect counter.has_sequence() == not sequences.is_empty()
   expect counter.census.bases[..] + [counter.census.unknown]
     == Letter.all.map(kind => letters.count(letter => letter == kind))
 }

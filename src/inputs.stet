@@ -62,10 +62,12 @@ pub fn find_repeat(named: [cli.FileOrDash]) -> Size? {
 }
 
 pub fn read_motifs(file: cli.File) -> List<Motif> {
-  name = printf.replace_control_chars(file.text())
   contents = io.reader(file.path()).read_all()
-  motifs = motif_file.parse(contents) catch e { fail located(name, e) }
-  if motifs.is_empty() { fail InputError { message: "{name}: there are no motifs" } }
+  motifs = motif_file.parse(contents) catch e { fail located(file.text(), e) }
+  if motifs.is_empty() {
+    fail InputError { message: "{printable(file.text())}: there are no motifs" }
+  }
+
   motifs
 }
 
@@ -297,31 +299,26 @@ fn census_of(files: [SequenceFile]) -> Census {
 }
 
 fn read_sequences(file: cli.FileOrDash) -> SequenceFile {
-  name = printf.replace_control_chars(file.text())
   var parser = fasta.Parser()
-  io.reader_or_stdin(file.path()).each_line(line => parser.add_line(line)) catch SyntaxError(e) {
-    fail located(name, e)
-  }
-
-  sequences = parser.finish()
-  if sequences.is_empty() { fail no_sequences(name) }
-  SequenceFile { name, sequences }
+  read_fasta(file, edit parser)
+  SequenceFile { name: printable(file.text()), sequences: parser.finish() }
 }
 
 fn count_letters(file: cli.FileOrDash) -> Census {
-  name = printf.replace_control_chars(file.text())
   var counter = fasta.Counter()
-  io.reader_or_stdin(file.path()).each_line(line => counter.add_line(line)) catch SyntaxError(e) {
-    fail located(name, e)
-  }
-
-  if not counter.has_sequence { fail no_sequences(name) }
+  read_fasta(file, edit counter)
   counter.census
 }
 
-// This is what a pipe holds if its writer failed to start.
-fn no_sequences(file_name: Str) -> InputError {
-  InputError { message: "{file_name}: there are no sequences" }
+fn read_fasta(file: cli.FileOrDash, edit reader: any fasta.Reader) {
+  io.reader_or_stdin(file.path()).each_line(line => reader.add_line(line)) catch SyntaxError(e) {
+    fail located(file.text(), e)
+  }
+
+  // This is what a pipe holds if its writer failed to start.
+  if not reader.has_sequence() {
+    fail InputError { message: "{printable(file.text())}: there are no sequences" }
+  }
 }
 
 fn no_bases() -> InputError {
@@ -329,5 +326,8 @@ fn no_bases() -> InputError {
 }
 
 fn located(file_name: Str, e: SyntaxError) -> InputError {
-  InputError { message: "{file_name}:{e.line_number}: {e.message}" }
+  InputError { message: "{printable(file_name)}:{e.line_number}: {e.message}" }
 }
+
+// A file's name as it's shown, so that a tab or a line end in it can't add a column or a line.
+pub fn printable(file_name: Str) -> Text { printf.replace_control_chars(file_name) }

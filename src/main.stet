@@ -1,6 +1,5 @@
 import cli
 import io
-import printf
 import system
 import ./arguments
 import ./background { Background }
@@ -202,7 +201,7 @@ fn run(command: Command) {
 
 fn repeated_name(named: [cli.FileOrDash]) -> Text? {
   at = try inputs.find_repeat(named)
-  printf.replace_control_chars(named[at].text())
+  inputs.printable(named[at].text())
 }
 
 fn main() -> u8 {
@@ -232,7 +231,7 @@ fn main() -> u8 {
 
   args = Env.args()
   if arguments.find_stray_fasta(args) is some(at) {
-    name = printf.replace_control_chars(args[at])
+    name = inputs.printable(args[at])
     return io.report(
       2,
       "motifcut: {system.unquoted_line(name)} follows a background file: give each its own -b, or put the scanned files first",

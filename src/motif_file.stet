@@ -37,8 +37,7 @@ pub fn parse(contents: [u8]) -> List<Motif> {
       names.add(name)
       drafts.push(Draft { name, line_number })
     } else {
-      edit draft = drafts.last()
-        else fail SyntaxError { line_number, message: "expected a header, such as >name" }
+      edit draft = drafts.last() else fail syntax.missing_header(line_number)
       row = line.utf8() else fail SyntaxError { line_number, message: "the row isn't UTF-8 text" }
       draft.add_row(row, line_number)
 

@@ -11,6 +11,11 @@ pub fn excerpt(word: Str) -> Text {
   if word.size <= 43 { word } else { "{word.first_bytes(40)}..." }
 }
 
+// For a line that belongs in a record, but comes before the first one.
+pub fn missing_header(line_number: Int) -> SyntaxError {
+  SyntaxError { line_number, message: "expected a header, such as >name" }
+}
+
 // A header or a comment may say anything, and runs to the next LF. So where line ends are bare CRs,
 // or have been overwritten with zeros, whole records could pass for a part of it. Other control
 // characters are allowed, since NCBI joins descriptions with Ctrl-A.
