@@ -3,7 +3,8 @@
 import cli
 import io
 import printf
-import ./background { Background, Census, GcShare }
+import ./background { Background, Census }
+import ./command_line { Choice }
 import ./dna { Base }
 import ./fasta { Sequence }
 import ./motif { Motif }
@@ -14,52 +15,9 @@ pub data InputError { message: Text }
 
 pub data SequenceFile { name: Text, sequences: List<Sequence> }
 
-// The background that the user chose, if any.
-pub data Choice {
-  files: List<cli.FileOrDash>,  // measure the background from this file, and not the scanned ones
-  gc: GcShare?,  // use a background in which C and G have this share together, such as 0.41
-} where files.is_empty() or gc is none, "--background and --gc can't both be given"
-
-pub Choice is cli.Cli { files as "-b --background FASTA", gc as "--gc SHARE" }
-
-pub fn Choice.is_made(self) -> Bool {
-  claim result == (self != Choice { files: [], gc: none })
-
-  not @files.is_empty() or @gc is not none
-}
-
 // The sequences to scan, and their background. `census` counts the letters that the background was
 // measured from, if it was measured.
 pub data Sample { files: List<SequenceFile>, census: Census, background: Background }
-
-pub spec fn are_distinct(named: [cli.FileOrDash]) -> Bool {
-  every at in 0..named.size { not is_repeat(named, at) }
-}
-
-spec fn is_repeat(named: [cli.FileOrDash], at: Int) -> Bool {
-  at < named.size and any earlier in 0..at { named[earlier].text() == named[at].text() }
-}
-
-// Finds the first name that repeats an earlier one. Only spelling counts, so `./a.fa` isn't `a.fa`.
-pub fn find_repeat(named: [cli.FileOrDash]) -> Size? {
-  claim if result is some(at) {
-    is_repeat(named, at) and every earlier in 0..at { not is_repeat(named, earlier) }
-  } else {
-    are_distinct(named)
-  }
-
-  var seen = Set<Text>()
-  for at, file in named {
-    invariant every name in seen {
-      any earlier in 0..at { named[earlier].text() == name }
-    }
-
-    if seen.has(file.text()) { return at }
-    seen.add(file.text())
-  }
-
-  none
-}
 
 pub fn read_motifs(file: cli.File) -> List<Motif> {
   contents = io.reader(file.path()).read_all()

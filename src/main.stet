@@ -1,77 +1,10 @@
 import cli
 import io
 import system
-import ./arguments
 import ./background { Background }
-import ./chance { Chance }
-import ./inputs { Choice, InputError }
+import ./command_line { Choice, Command }
+import ./inputs { InputError }
 import ./report
-
-// Sets exact significance cutoffs for DNA motifs, and scans FASTA files with them.
-type Command =
-  // print the letter frequencies of the sequences
-  | background(fasta: FastaFiles)
-  // print each score's words and chance
-  | scores(motifs: cli.File, fasta: List<cli.FileOrDash>, Choice)
-  // print each motif's cutoff
-  | cutoffs(motifs: cli.File, fasta: List<cli.FileOrDash>, Limit, Choice)
-  // print the matches on both strands
-  | scan(motifs: cli.File, fasta: FastaFiles, Limit, Choice, Filter)
-  // count each file's matches, and those that chance would give
-  | tally(motifs: cli.File, fasta: FastaFiles, Limit, Choice)
-
-type FastaFiles = List<cli.FileOrDash> where it.size > 0
-
-data Limit {
-  rate: Chance,  // the tolerable chance of a match in one window on one strand, such as 1e-4
-}
-
-data Filter {
-  best: Bool,  // print only each motif's highest-scoring match in each sequence, and any that tie
-}
-
-Command is cli.Cli
-Limit is cli.Cli { rate as "-r --rate RATE" }
-Filter is cli.Cli
-
-fn Command.fasta(self) -> [cli.FileOrDash] {
-  match self {
-    :background(fasta) | :scan(_, fasta, _, _, _) | :tally(_, fasta, _, _) => fasta
-    :scores(_, fasta, _) | :cutoffs(_, fasta, _, _) => fasta
-  }
-}
-
-fn Command.choice(self) -> Choice {
-  match self {
-    :background(_) => Choice { files: [], gc: none }
-    :scores(_, _, choice) | :cutoffs(_, _, _, choice) => choice
-    :scan(_, _, _, choice, _) | :tally(_, _, _, choice) => choice
-  }
-}
-
-// To `scores` and `cutoffs`, the FASTA arguments are only a background.
-fn Command.misuse(self) -> LogLine? {
-  claim (result is none) == match self {
-    :background(_) | :scan(_, _, _, _, _) | :tally(_, _, _, _) => true
-    :scores(_, fasta, choice) => fasta.is_empty() or not choice.is_made()
-    :cutoffs(_, fasta, _, choice) => fasta.is_empty() == choice.is_made()
-  }
-
-  has_fasta = not @fasta().is_empty()
-  if self is :scores(_, _, _) | :cutoffs(_, _, _, _) and has_fasta and @choice().is_made() {
-    return "a FASTA argument would be ignored, since you chose a background"
-  }
-
-  if self is :cutoffs(_, _, _, _) and not has_fasta and not @choice().is_made() {
-    return "too few arguments for MOTIFS FASTA...: expected at least 2"
-  }
-
-  none
-}
-
-spec fn Command.has_distinct_names(self) -> Bool {
-  inputs.are_distinct(@fasta()) and inputs.are_distinct(@choice().files)
-}
 
 spec fn has_read_no_fasta() -> Bool {
   inputs.read_sample never called and inputs.measure never called
@@ -98,7 +31,7 @@ fn read_background(fasta: [cli.FileOrDash], choice: Choice) -> Background {
 
 // Every input is read before anything is printed, so a damaged file never leaves half a table.
 fn run(command: Command) {
-  proved require command.misuse() is none
+  proved require command.has_one_background()
 
   claim if fails { Console.print never called and io.print_error never called }
 
@@ -199,17 +132,11 @@ fn run(command: Command) {
   }
 }
 
-fn repeated_name(named: [cli.FileOrDash]) -> Text? {
-  at = try inputs.find_repeat(named)
-  inputs.printable(named[at].text())
-}
-
 fn main() -> u8 {
   // No file is read if a FASTA file is named twice in one role, would be ignored, or follows
   // `-b FILE`.
-  claim before run(command) { command.misuse() is none and command.has_distinct_names() }
-  claim before run(_) {
-    any Env.args returned args { not arguments.has_stray_fasta(args) }
+  claim before run(command) {
+    any Env.args returned args { command_line.is_sound(command, args) }
   }
 
   claim never uses files except [run]
@@ -217,26 +144,11 @@ fn main() -> u8 {
 
   // Any other command is run, however many files it names.
   claim after cli.read<Command> returned command {
-    if command.misuse() is none and command.has_distinct_names() {
-      run(command) called or any Env.args returned args { arguments.has_stray_fasta(args) }
-    }
+    run(command) called or any Env.args returned args { not command_line.is_sound(command, args) }
   }
 
   command = cli.read<Command>("motifcut") catch e { return cli.report(e) }
-  if command.misuse() is some(message) { return cli.report(cli.invalid("motifcut", message)) }
-
-  if (repeated_name(command.fasta()) else repeated_name(command.choice().files)) is some(name) {
-    return io.report(2, "motifcut: {system.unquoted_line(name)} is named twice")
-  }
-
-  args = Env.args()
-  if arguments.find_stray_fasta(args) is some(at) {
-    name = inputs.printable(args[at])
-    return io.report(
-      2,
-      "motifcut: {system.unquoted_line(name)} follows a background file: give each its own -b, or put the scanned files first",
-    )
-  }
+  if command_line.find_mistake(command, Env.args()) is some(mistake) { return mistake.report() }
 
   run(command) catch e {
     message = match e {
