@@ -1,32 +1,16 @@
 import cli
 import io
 import system
-import ./background { Background }
-import ./command_line { Choice, Command }
+import ./command_line { Command }
 import ./inputs { InputError }
+import ./measuring
 import ./report
+import ./sample { read_sample }
 
 spec fn has_read_no_fasta() -> Bool {
-  inputs.read_sample never called and inputs.measure never called
-}
-
-spec fn was_found(background: Background, fasta: [cli.FileOrDash], choice: Choice) -> Bool {
-  if choice.is_made() {
-    any inputs.read_sample(_, chosen) returned sample {
-      chosen == choice and sample.background == background
-    }
-  } else {
-    any inputs.measure(named) returned sample { named == fasta and sample.background == background }
-  }
-}
-
-// For a command that scans nothing, and so has FASTA arguments only if no background was chosen.
-fn read_background(fasta: [cli.FileOrDash], choice: Choice) -> Background {
-  if choice.is_made() {
-    inputs.read_sample(fasta, choice).background
-  } else {
-    inputs.measure(fasta).background
-  }
+  inputs.read_files never called
+    and measuring.find_background never called
+    and measuring.measure never called
 }
 
 // Every input is read before anything is printed, so a damaged file never leaves half a table.
@@ -35,19 +19,44 @@ fn run(command: Command) {
 
   claim if fails { Console.print never called and io.print_error never called }
 
-  // The FASTA files are read once, and nothing but the reading can refuse a command.
-  claim before inputs.read_sample(named, choice) {
-    named == command.fasta() and choice == command.choice() and has_read_no_fasta()
+  claim never uses files except [
+    inputs.read_motifs,
+    read_sample,
+    measuring.find_background,
+    measuring.measure,
+  ]
+  claim never uses Stdin except [
+    inputs.read_motifs,
+    read_sample,
+    measuring.find_background,
+    measuring.measure,
+  ]
+
+  // The FASTA files are read once, and only a command that scans them keeps their sequences.
+  claim before read_sample(named, choice) {
+    command is :scan(_, _, _, _, _) | :tally(_, _, _, _)
+      and named == command.fasta()
+      and choice == command.choice()
+      and has_read_no_fasta()
   }
 
-  claim before inputs.measure(named) { named == command.fasta() and has_read_no_fasta() }
+  claim before measuring.find_background(choice, named, _) {
+    named == command.fasta()
+      and choice == command.choice()
+      and measuring.find_background never called
+      and measuring.measure never called
+  }
+
+  claim before measuring.measure(named) {
+    named == command.fasta() and inputs.read_files never called and measuring.measure never called
+  }
+
+  // Nothing but the reading can refuse a command.
   claim if fails {
-    inputs.read_motifs failed _ or inputs.read_sample failed _ or inputs.measure failed _
-  }
-
-  // A command that scans nothing keeps no sequence.
-  claim before inputs.read_sample(named, _) {
-    command is :scan(_, _, _, _, _) | :tally(_, _, _, _) or named.is_empty()
+    inputs.read_motifs failed _
+      or read_sample failed _
+      or measuring.find_background failed _
+      or measuring.measure failed _
   }
 
   // The command's report is printed once, and nothing else is.
@@ -69,31 +78,27 @@ fn run(command: Command) {
   }
 
   // Each report is given all that was read from the files that were named, and the rate as given.
-  claim before report.print_background(sample) {
-    command is :background(fasta) and inputs.measure(fasta) returned sample
+  claim before report.print_background(measurement) {
+    command is :background(fasta) and measuring.measure(fasta) returned measurement
   }
 
   claim before report.print_scores(motifs, background) {
     command is :scores(motif_file, fasta, choice)
       and inputs.read_motifs(motif_file) returned motifs
-      and if fasta.is_empty() and not choice.is_made() {
-        background == Background.uniform()
-      } else {
-        was_found(background, fasta, choice)
-      }
+      and measuring.find_background(choice, fasta, none) returned background
   }
 
   claim before report.print_cutoffs(motifs, background, rate) {
     command is :cutoffs(motif_file, fasta, limit, choice)
       and inputs.read_motifs(motif_file) returned motifs
-      and was_found(background, fasta, choice)
+      and measuring.find_background(choice, fasta, none) returned background
       and rate == limit.rate
   }
 
   claim before report.print_matches(motifs, sample, rate, only_best) {
     command is :scan(motif_file, fasta, limit, choice, filter)
       and inputs.read_motifs(motif_file) returned motifs
-      and inputs.read_sample(fasta, choice) returned sample
+      and read_sample(fasta, choice) returned sample
       and rate == limit.rate
       and only_best == filter.best
   }
@@ -101,33 +106,27 @@ fn run(command: Command) {
   claim before report.print_tally(motifs, sample, rate) {
     command is :tally(motif_file, fasta, limit, choice)
       and inputs.read_motifs(motif_file) returned motifs
-      and inputs.read_sample(fasta, choice) returned sample
+      and read_sample(fasta, choice) returned sample
       and rate == limit.rate
   }
 
   match command {
-    :background(fasta) => report.print_background(inputs.measure(fasta))
+    :background(fasta) => report.print_background(measuring.measure(fasta))
     :scores(motif_file, fasta, choice) => {
       motifs = inputs.read_motifs(motif_file)
-      background = if fasta.is_empty() and not choice.is_made() {
-        Background.uniform()
-      } else {
-        read_background(fasta, choice)
-      }
-
-      report.print_scores(motifs, background)
+      report.print_scores(motifs, measuring.find_background(choice, fasta))
     }
     :cutoffs(motif_file, fasta, limit, choice) => {
       motifs = inputs.read_motifs(motif_file)
-      report.print_cutoffs(motifs, read_background(fasta, choice), limit.rate)
+      report.print_cutoffs(motifs, measuring.find_background(choice, fasta), limit.rate)
     }
     :scan(motif_file, fasta, limit, choice, filter) => {
       motifs = inputs.read_motifs(motif_file)
-      report.print_matches(motifs, inputs.read_sample(fasta, choice), limit.rate, filter.best)
+      report.print_matches(motifs, read_sample(fasta, choice), limit.rate, filter.best)
     }
     :tally(motif_file, fasta, limit, choice) => {
       motifs = inputs.read_motifs(motif_file)
-      report.print_tally(motifs, inputs.read_sample(fasta, choice), limit.rate)
+      report.print_tally(motifs, read_sample(fasta, choice), limit.rate)
     }
   }
 }

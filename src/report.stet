@@ -7,8 +7,10 @@ import ./cutoff { Calibration }
 import ./distribution { Distribution, Level }
 import ./dna { Base, Letter }
 import ./fasta { Sequence }
-import ./inputs { Sample, SequenceFile }
+import ./inputs { SequenceFile }
+import ./measuring { Measurement }
 import ./motif { Column, Motif }
+import ./sample { Sample }
 import ./scan { Findings, Hit, Match }
 import ./words
 
@@ -17,16 +19,16 @@ part best, proofs/best, rows, tally
 // No report panics, whatever it's given. The claims leave out the stack that multiplying big
 // numbers needs, rounding a fraction, dividing it by its common factor, and totals beyond 2^56.
 
-pub fn print_background(sample: Sample) {
+pub fn print_background(measurement: Measurement) {
   claim never panics except ["deep recursion", Chance.rounded, chance.quotient]
 
   Console.print("letter\tcount\tfrequency\texact_frequency")
   for base in Base.all {
-    frequency = chance_cells(sample.background.frequency(base))
-    Console.print("{Char(base.symbol)}\t{sample.census.bases[Int(base)]}\t{frequency}")
+    frequency = chance_cells(measurement.background.frequency(base))
+    Console.print("{Char(base.symbol)}\t{measurement.census.bases[Int(base)]}\t{frequency}")
   }
 
-  Console.print("unknown\t{sample.census.unknown}\tNA\tNA")
+  Console.print("unknown\t{measurement.census.unknown}\tNA\tNA")
 }
 
 const scores_header = "motif\tscore\twords\twords_reaching\tchance\texact_chance\ttail\texact_tail"
