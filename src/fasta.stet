@@ -16,8 +16,8 @@ type Position { line_number: Int = 0, is_in_sequence: Bool = false }
 
 type Line = header(name: Text) | letters | blank
 
-// Moves on to the next line, and says what kind it is.
-fn Position.advance(edit self, line: [u8]) -> Line {
+// Moves on to the next line, and says what kind it is. A call for each line would slow the readers.
+inline fn Position.advance(edit self, line: [u8]) -> Line {
   @line_number += 1
   if line.strip_prefix(">") is some(header) {
     @is_in_sequence = true
