@@ -15,7 +15,8 @@ import ./inputs { SequenceFile }
 import ./measuring { Measurement }
 import ./motif { Column, Motif }
 import ./sample { Sample }
-import ./scan { Findings, Hit, Match }
+import ./scan { Hit, Match }
+import ./walk { Totals, Walk, block_size }
 import ./words
 
 part tables/background, tables/scores, tables/cutoffs, tables/matches, tables/best, tables/tally

@@ -147,31 +147,31 @@ spec fn sequence_total(
   sequence: Sequence,
 ) -> Int {
   windows = max(sequence.letters.size - motif.columns.size + 1, 0)
-  total_before(total, motif, calibration, sequence, windows)
-}
-
-// The total for the windows that start before `end`.
-spec fn total_before(
-  total: Total,
-  motif: Motif,
-  calibration: Calibration,
-  sequence: Sequence,
-  end: Int,
-) -> Int {
   skipped =
-    range_list(0, end).count(start => scan.is_skipped(motif.columns, sequence.letters, start))
+    range_list(0, windows).count(start => scan.is_skipped(motif.columns, sequence.letters, start))
   match total {
-    :matches => scan.hits_before(motif.columns, calibration.cutoff, sequence.letters, end).size
-    :scored => end - skipped
+    :matches => scan.hits_before(motif.columns, calibration.cutoff, sequence.letters, windows).size
+    :scored => windows - skipped
     :skipped => skipped
   }
 }
 
-spec fn Totals.count(self, total: Total) -> Int {
+spec fn are_totals_of(
+  totals: Totals,
+  motif: Motif,
+  calibration: Calibration,
+  sequence: Sequence,
+) -> Bool {
+  every total: Total {
+    amount(totals, total) == sequence_total(total, motif, calibration, sequence)
+  }
+}
+
+spec fn amount(totals: Totals, total: Total) -> Int {
   match total {
-    :matches => @matches
-    :scored => @scored
-    :skipped => @skipped
+    :matches => totals.matches
+    :scored => totals.scored
+    :skipped => totals.skipped
   }
 }
 

@@ -83,28 +83,6 @@ pub fn window_count(columns: [Column], letters: [Letter]) -> Size {
   max(letters.size - columns.size + 1, 0)
 }
 
-pub const block_size = 1 << 16
-
-// A sequence is scanned a block of windows at a time, so that its matches needn't fit in memory.
-pub fn block_count(columns: [Column], letters: [Letter]) -> Size {
-  (window_count(columns, letters) + block_size - 1) / block_size
-}
-
-// How many windows the first `blocks` blocks have.
-pub fn windows_in_blocks(columns: [Column], letters: [Letter], blocks: Size) -> Size {
-  require blocks <= block_count(columns, letters)
-
-  min(blocks * block_size, window_count(columns, letters))
-}
-
-pub fn find_in_block(columns: [Column], cutoff: Int?, letters: [Letter], block: Size) -> Findings {
-  require block < block_count(columns, letters)
-  proved require motif.is_summable(columns)
-
-  from = windows_in_blocks(columns, letters, block)
-  find_matches(columns, cutoff, letters, from, windows_in_blocks(columns, letters, block + 1))
-}
-
 // Scans the windows that start in `from..to`. With no cutoff, it only counts them.
 pub fn find_matches(
   columns: [Column],

@@ -33,14 +33,3 @@ test "a window with an unknown letter is skipped, however well the rest scores" 
 test "a sequence that's shorter than the motif has no windows" {
   expect scan_all(aac, -9, each("", "A", "AN")) == Findings {}
 }
-
-test "no window is lost or repeated where two blocks meet" {
-  windows = block_size + each(-1, 0, 1)
-  var starts = List<Int>()
-  letters = letters_of("A".repeat(windows + 2))
-  for block in 0..block_count(aac, letters) {
-    for found in find_in_block(aac, 2, letters, block).matches { starts.push(found.start) }
-  }
-
-  expect starts == List.filled_by(windows, start => start)
-}

@@ -11,24 +11,22 @@ fn print_best_matches(
   calibration: Calibration,
   file_name: Str,
   sequence: Sequence,
-  edit progress: Progress,
-) {
+  edit tails: Map<Int, Text>,
+) -> Totals {
   proved require calibration.chances.covers(motif.columns)
-  proved require are_tails_of(progress.tails, calibration)
-  claim are_tails_of(progress.tails, calibration)
+  proved require are_tails_of(tails, calibration)
+  claim are_tails_of(tails, calibration)
   claim io.printed() == sequence_rows(motif, calibration, file_name, sequence, only_best: true)
-  claim every total: Total {
-    progress.totals.count(total)
-      == (old progress).totals.count(total) + sequence_total(total, motif, calibration, sequence)
-  }
+  claim are_totals_of(result, motif, calibration, sequence)
 
-  peak = find_peak(motif, calibration, sequence, edit progress.totals) else return
+  (highest, totals) = find_peak(motif, calibration, sequence)
+  peak = highest else return totals
   spec windows = scan.window_count(motif.columns, sequence.letters)
   proof peak_has_the_best(motif.columns, calibration.cutoff, sequence.letters, windows, peak)
   var from = peak.from
   while from < peak.to {
     invariant peak.from <= from <= peak.to
-    invariant are_tails_of(progress.tails, calibration)
+    invariant are_tails_of(tails, calibration)
     invariant io.printed() == rows_of(
       motif,
       calibration,
@@ -37,56 +35,45 @@ fn print_best_matches(
       scan.hits_before(motif.columns, peak.score, sequence.letters, from),
     )
 
-    to = min(from + scan.block_size, peak.to)
+    to = min(from + block_size, peak.to)
     best = scan.find_matches(motif.columns, peak.score, sequence.letters, from, to).matches
-    print_rows(motif, calibration, file_name, sequence, best, edit progress.tails)
+    print_rows(motif, calibration, file_name, sequence, best, edit tails)
     from = to
   }
+
+  totals
 }
 
-// Returns none if the sequence has no match. The totals get all of its matches, however weak.
-fn find_peak(
-  motif: Motif,
-  calibration: Calibration,
-  sequence: Sequence,
-  edit totals: Totals,
-) -> Peak? {
+// The peak is none if the sequence has no match. The totals count all of its matches, however weak.
+fn find_peak(motif: Motif, calibration: Calibration, sequence: Sequence) -> (Peak?, Totals) {
   spec windows = scan.window_count(motif.columns, sequence.letters)
   claim is_peak_of(
-    result,
+    result.0,
     scan.hits_before(motif.columns, calibration.cutoff, sequence.letters, windows),
   )
-  claim if result is some(peak) { peak.from < peak.to <= windows }
-  claim every total: Total {
-    totals.count(total)
-      == (old totals).count(total) + sequence_total(total, motif, calibration, sequence)
-  }
+  claim if result.0 is some(peak) { peak.from < peak.to <= windows }
+  claim are_totals_of(result.1, motif, calibration, sequence)
 
-  var peak: Peak? = none
-  for block in 0..scan.block_count(motif.columns, sequence.letters) {
-    spec done = scan.windows_in_blocks(motif.columns, sequence.letters, block)
-    spec hits = scan.hits_before(motif.columns, calibration.cutoff, sequence.letters, done)
+  var peak: Peak? = none, walk = Walk(motif.columns, calibration.cutoff, sequence.letters)
+  while not walk.is_finished() {
+    spec hits = scan.hits_before(motif.columns, calibration.cutoff, sequence.letters, walk.done)
 
     invariant is_peak_of(peak, hits)
-    invariant every total: Total {
-      totals.count(total)
-        == (old totals).count(total) + total_before(total, motif, calibration, sequence, done)
-    }
+    invariant if peak is some(known) { known.from < known.to <= walk.done }
 
-    findings = scan.find_in_block(motif.columns, calibration.cutoff, sequence.letters, block)
-    for at, found in findings.matches {
-      invariant is_peak_of(peak, hits + findings.matches[..at].map(earlier => earlier.hit()))
+    spec done = walk.done
+    matches = walk.next_block()
+    for at, found in matches {
+      invariant is_peak_of(peak, hits + matches[..at].map(earlier => earlier.hit()))
       invariant if peak is some(known) {
-        known.from < known.to <= if at == 0 { done } else { findings.matches[at - 1].start + 1 }
+        known.from < known.to <= if at == 0 { done } else { matches[at - 1].start + 1 }
       }
 
       peak = peak_with(peak, found)
     }
-
-    totals.add(findings)
   }
 
-  peak
+  (peak, walk.totals)
 }
 
 // Matches have to be given in the order of their starts.

@@ -25,55 +25,43 @@ pub fn print_matches(motifs: [Motif], sample: Sample, rate: Chance, only_best: B
   }
 }
 
-// What's kept while one motif's matches are printed.
-type Progress {
-  tails: Map<Int, Text> = Map(),  // Putting a fraction in its lowest terms is slow.
-  totals: Totals = Totals {},
-}
-
-type Totals { matches: Size = 0, scored: Size = 0, skipped: Size = 0 }
-
-fn Totals.add(edit self, findings: Findings) {
-  @matches += findings.matches.size
-  @scored += findings.scored
-  @skipped += findings.skipped
-}
-
 fn print_motif_matches(motif: Motif, sample: Sample, rate: Chance, only_best: Bool) {
   claim io.printed() == motif_rows(motif, sample, rate, only_best)
   claim has_printed_totals(motif, sample, rate)
 
   calibration = cutoff.calibrate(motif, sample.background, rate)
-  var progress = Progress {}
   prove known_calibration(motif, sample.background, rate) == calibration
+
+  // The two tail columns, by score. Putting a fraction in its lowest terms is slow.
+  var tails = Map<Int, Text>(), totals = Totals {}
   for at, file in sample.files {
     invariant every total: Total {
-      progress.totals.count(total)
+      amount(totals, total)
         == sample.files[..at].sum(earlier => file_total(total, motif, calibration, earlier))
     }
 
-    invariant are_tails_of(progress.tails, calibration)
+    invariant are_tails_of(tails, calibration)
     invariant io.printed()
       == sample.files[..at].flat_map(earlier => file_rows(motif, calibration, earlier, only_best))
 
-    print_file_matches(motif, calibration, file, only_best, edit progress)
+    totals.add(print_file_matches(motif, calibration, file, only_best, edit tails))
   }
 
   prove io.printed() == motif_rows(motif, sample, rate, only_best)
 
   io.print_error("{motif.name}: {cutoff_summary(calibration)}")
-  Totals { matches, scored, skipped } = progress.totals
-  totals = "{motif.name}: matches {matches}, windows scored {scored}, windows skipped {skipped}"
+  Totals { matches, scored, skipped } = totals
+  line = "{motif.name}: matches {matches}, windows scored {scored}, windows skipped {skipped}"
 
   // These steps make the proof much quicker.
   prove matches == sample.files.sum(file => file_total(:matches, motif, calibration, file))
   prove scored == sample.files.sum(file => file_total(:scored, motif, calibration, file))
   prove skipped == sample.files.sum(file => file_total(:skipped, motif, calibration, file))
-  prove totals.bytes == totals_line(motif, sample, rate) by {
+  prove line.bytes == totals_line(motif, sample, rate) by {
     unfold totals_line(motif, sample, rate)
   }
 
-  io.print_error(totals)
+  io.print_error(line)
 }
 
 fn print_file_matches(
@@ -81,24 +69,26 @@ fn print_file_matches(
   calibration: Calibration,
   file: SequenceFile,
   only_best: Bool,
-  edit progress: Progress,
-) {
+  edit tails: Map<Int, Text>,
+) -> Totals {
   proved require calibration.chances.covers(motif.columns)
-  proved require are_tails_of(progress.tails, calibration)
-  claim are_tails_of(progress.tails, calibration)
+  proved require are_tails_of(tails, calibration)
+  claim are_tails_of(tails, calibration)
   claim io.printed() == file_rows(motif, calibration, file, only_best)
   claim every total: Total {
-    progress.totals.count(total)
-      == (old progress).totals.count(total) + file_total(total, motif, calibration, file)
+    amount(result, total) == file_total(total, motif, calibration, file)
   }
 
+  var totals = Totals {}
   for sequence in file.sequences {
     if only_best {
-      print_best_matches(motif, calibration, file.name, sequence, edit progress)
+      totals.add(print_best_matches(motif, calibration, file.name, sequence, edit tails))
     } else {
-      print_sequence_matches(motif, calibration, file.name, sequence, edit progress)
+      totals.add(print_sequence_matches(motif, calibration, file.name, sequence, edit tails))
     }
   }
+
+  totals
 }
 
 fn print_sequence_matches(
@@ -106,41 +96,29 @@ fn print_sequence_matches(
   calibration: Calibration,
   file_name: Str,
   sequence: Sequence,
-  edit progress: Progress,
-) {
+  edit tails: Map<Int, Text>,
+) -> Totals {
   proved require calibration.chances.covers(motif.columns)
-  proved require are_tails_of(progress.tails, calibration)
-  claim are_tails_of(progress.tails, calibration)
+  proved require are_tails_of(tails, calibration)
+  claim are_tails_of(tails, calibration)
   claim io.printed() == sequence_rows(motif, calibration, file_name, sequence, only_best: false)
-  claim every total: Total {
-    progress.totals.count(total)
-      == (old progress).totals.count(total) + sequence_total(total, motif, calibration, sequence)
-  }
+  claim are_totals_of(result, motif, calibration, sequence)
 
-  columns = motif.columns
-  letters = sequence.letters
-  for block in 0..scan.block_count(columns, letters) {
-    spec done = scan.windows_in_blocks(columns, letters, block)
-
-    invariant every total: Total {
-      progress.totals.count(total)
-        == (old progress).totals.count(total)
-          + total_before(total, motif, calibration, sequence, done)
-    }
-
-    invariant are_tails_of(progress.tails, calibration)
+  var walk = Walk(motif.columns, calibration.cutoff, sequence.letters)
+  while not walk.is_finished() {
+    invariant are_tails_of(tails, calibration)
     invariant io.printed() == rows_of(
       motif,
       calibration,
       file_name,
       sequence,
-      scan.hits_before(columns, calibration.cutoff, letters, done),
+      scan.hits_before(motif.columns, calibration.cutoff, sequence.letters, walk.done),
     )
 
-    findings = scan.find_in_block(columns, calibration.cutoff, letters, block)
-    print_rows(motif, calibration, file_name, sequence, findings.matches, edit progress.tails)
-    progress.totals.add(findings)
+    print_rows(motif, calibration, file_name, sequence, walk.next_block(), edit tails)
   }
+
+  walk.totals
 }
 
 fn print_rows(

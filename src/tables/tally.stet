@@ -69,7 +69,7 @@ fn print_file_tally(
 // Returns the file's totals, and how many of its sequences have a match.
 fn count_file(motif: Motif, calibration: Calibration, file: SequenceFile) -> (Totals, Size) {
   claim every total: Total {
-    result.0.count(total) == file_total(total, motif, calibration, file)
+    amount(result.0, total) == file_total(total, motif, calibration, file)
   }
 
   claim result.1 == matched_count(motif, calibration, file.sequences)
@@ -77,34 +77,24 @@ fn count_file(motif: Motif, calibration: Calibration, file: SequenceFile) -> (To
   var totals = Totals {}, matched = 0
   for at, sequence in file.sequences {
     invariant every total: Total {
-      totals.count(total)
+      amount(totals, total)
         == file.sequences[..at].sum(earlier => sequence_total(total, motif, calibration, earlier))
     }
 
-    earlier_matches = totals.matches
-    count_sequence(motif, calibration, sequence, edit totals)
-    if totals.matches > earlier_matches { matched += 1 }
+    counted = count_sequence(motif, calibration, sequence)
+    totals.add(counted)
+    if counted.matches > 0 { matched += 1 }
   }
 
   (totals, matched)
 }
 
-fn count_sequence(motif: Motif, calibration: Calibration, sequence: Sequence, edit totals: Totals) {
-  claim every total: Total {
-    totals.count(total)
-      == (old totals).count(total) + sequence_total(total, motif, calibration, sequence)
-  }
+fn count_sequence(motif: Motif, calibration: Calibration, sequence: Sequence) -> Totals {
+  claim are_totals_of(result, motif, calibration, sequence)
 
-  for block in 0..scan.block_count(motif.columns, sequence.letters) {
-    spec done = scan.windows_in_blocks(motif.columns, sequence.letters, block)
-
-    invariant every total: Total {
-      totals.count(total)
-        == (old totals).count(total) + total_before(total, motif, calibration, sequence, done)
-    }
-
-    totals.add(scan.find_in_block(motif.columns, calibration.cutoff, sequence.letters, block))
-  }
+  var walk = Walk(motif.columns, calibration.cutoff, sequence.letters)
+  while not walk.is_finished() { _ = walk.next_block() }
+  walk.totals
 }
 
 // Each window is scored on two strands. This is no probability, so it may be above 1.
