@@ -76,9 +76,6 @@ spec fn hit_at(
   [Hit { start, strand, score }]
 }
 
-// Matches are in order of their starts, with the forward strand first.
-spec fn Match.rank(self) -> Int { 2 * @start + Int(@strand) }
-
 pub fn window_count(columns: [Column], letters: [Letter]) -> Size {
   max(letters.size - columns.size + 1, 0)
 }
@@ -97,29 +94,22 @@ pub fn find_matches(
   claim never panics
   claim terminates
 
-  // The matches are the windows that reach the cutoff, each once for each strand on which it does.
+  // The matches are the windows that reach the cutoff, each once for each strand on which it does,
+  // and in order. So they carry on just where those of the earlier windows left off.
+  claim hits_before(columns, cutoff, letters, from) + result.matches.map(found => found.hit())
+    == hits_before(columns, cutoff, letters, to)
+
+  // These follow from that, but only by induction, and the reports' proofs need them. A row has to
+  // look up its word and its tail chance, and `find_peak` takes the last of some ties as their end.
   claim every found in result.matches {
     from <= found.start < to
       and match_score(columns, cutoff, letters, found.start, found.strand) == found.score
   }
 
-  claim every start in from..to {
-    every strand: Strand {
-      if match_score(columns, cutoff, letters, start, strand) is not none {
-        any found in result.matches { found.start == start and found.strand == strand }
-      }
-    }
-  }
-
-  claim every i in 0..result.matches.size {
-    every j in 0..i { result.matches[j].rank() < result.matches[i].rank() }
-  }
-
   claim every found in result.matches { words.is_attainable(columns, found.score) }
-
-  // So they carry on just where those of the earlier windows left off.
-  claim hits_before(columns, cutoff, letters, from) + result.matches.map(found => found.hit())
-    == hits_before(columns, cutoff, letters, to)
+  claim every i in 0..result.matches.size {
+    every j in 0..i { result.matches[j].start <= result.matches[i].start }
+  }
 
   // Each window is either skipped or scored.
   claim result.skipped == range_list(from, to).count(start => is_skipped(columns, letters, start))
