@@ -21,9 +21,10 @@ pub data Level { score: Int, weight: Nat, tail: Nat }
 // `levels` run from the highest score to the lowest, and `total` is the weight of all words.
 pub data Distribution { levels: List<Level>, total: Nat }
 
-// A score and the weight of the words that have it. Lists of these run from the highest score down.
-// They hold only attainable scores, so a table with large scores needn't take much memory.
-data Tally { score: Int, weight: Nat }
+// A score and the weight of the words that have it, as in a histogram. Lists of these run from the
+// highest score down. They hold only attainable scores, so a table with large scores needn't take
+// much memory.
+data Bin { score: Int, weight: Nat }
 
 // Whether this is the distribution that listing every word would give.
 pub spec fn Distribution.describes(self, columns: [Column], weights: Weights) -> Bool {
@@ -63,22 +64,22 @@ pub fn Distribution.of(columns: [Column], weights: Weights) -> Distribution {
   claim result.describes(columns, weights)
   claim if weights[0] > 0 or weights[1] > 0 { result.covers(columns) }
 
-  tallies = tally_words(columns, weights)
+  bins = bin_words(columns, weights)
   var levels = List<Level>(), tail = Nat.zero()
-  for at, tally in tallies {
-    invariant levels.size == at and tail.value() == weight_of_all(tallies[..at])
-    invariant every i in 0..at { levels[i].score == tallies[i].score }
+  for at, bin in bins {
+    invariant levels.size == at and tail.value() == weight_of_all(bins[..at])
+    invariant every i in 0..at { levels[i].score == bins[i].score }
     invariant every level in levels {
       level.weight.value() == words.score_weight(columns, weights, level.score)
         and level.tail.value() == words.tail_weight(columns, weights, level.score)
     }
 
-    proof level_weights(tallies, columns, weights, at)
-    tail = tail.add(tally.weight)
-    levels.push(Level { score: tally.score, weight: tally.weight, tail })
+    proof level_weights(bins, columns, weights, at)
+    tail = tail.add(bin.weight)
+    levels.push(Level { score: bin.score, weight: bin.weight, tail })
   }
 
-  proof total_is_all_tallies(tallies, columns, weights)
+  proof total_is_all_bins(bins, columns, weights)
   prove if weights[0] > 0 or weights[1] > 0 { tail.value() > 0 } by {
     words.total_is_positive(columns, weights)
   }
@@ -114,64 +115,64 @@ pub fn Distribution.level_of(self, score: Int) -> read Level {
   @levels[at]
 }
 
-fn tally_words(columns: [Column], weights: Weights) -> List<Tally> {
+fn bin_words(columns: [Column], weights: Weights) -> List<Bin> {
   proved require motif.is_summable(columns)
   claim never panics except ["deep recursion"]
-  claim is_descending(result) and are_tallies_of(result, columns, weights)
+  claim is_descending(result) and are_bins_of(result, columns, weights)
 
-  var tallies: List<Tally> = [Tally { score: 0, weight: Nat.from_u64(1) }]
+  var bins: List<Bin> = [Bin { score: 0, weight: Nat.from_u64(1) }]
   for at, column in columns {
-    // These are the tallies of the words that fill the columns so far.
-    invariant is_descending(tallies) and are_tallies_of(tallies, columns[..at], weights)
+    // These are the bins of the words that fill the columns so far.
+    invariant is_descending(bins) and are_bins_of(bins, columns[..at], weights)
 
-    spec shorter = tallies
-    proof longer_scores_fit(tallies, columns, at, weights)
-    tallies = with_column(tallies, column, weights)
-    proof tallies_with_column(shorter, tallies, columns[..at], column, weights)
+    spec shorter = bins
+    proof longer_scores_fit(bins, columns, at, weights)
+    bins = with_column(bins, column, weights)
+    proof bins_with_column(shorter, bins, columns[..at], column, weights)
   }
 
-  tallies
+  bins
 }
 
-// The tallies of the words that are one base longer.
-fn with_column(tallies: [Tally], column: Column, weights: Weights) -> List<Tally> {
-  proved require is_descending(tallies) and every score in column { can_add(tallies, score) }
+// The bins of the words that are one base longer.
+fn with_column(bins: [Bin], column: Column, weights: Weights) -> List<Bin> {
+  proved require is_descending(bins) and every score in column { can_add(bins, score) }
   claim never panics except ["deep recursion"]
-  claim is_descending(result) and extends(result, tallies, column, weights)
+  claim is_descending(result) and extends(result, bins, column, weights)
 
-  a = with_base(tallies, column[Int(Base.a)], weights[Int(Base.a)])
-  c = with_base(tallies, column[Int(Base.c)], weights[Int(Base.c)])
-  g = with_base(tallies, column[Int(Base.g)], weights[Int(Base.g)])
-  t = with_base(tallies, column[Int(Base.t)], weights[Int(Base.t)])
+  a = with_base(bins, column[Int(Base.a)], weights[Int(Base.a)])
+  c = with_base(bins, column[Int(Base.c)], weights[Int(Base.c)])
+  g = with_base(bins, column[Int(Base.g)], weights[Int(Base.g)])
+  t = with_base(bins, column[Int(Base.t)], weights[Int(Base.t)])
   merged(merged(a, c), merged(g, t))
 }
 
-// The tallies of the same words, each followed by a base that has this score and weight.
-fn with_base(tallies: [Tally], score: Int, weight: u64) -> List<Tally> {
-  proved require can_add(tallies, score)
+// The bins of the same words, each followed by a base that has this score and weight.
+fn with_base(bins: [Bin], score: Int, weight: u64) -> List<Bin> {
+  proved require can_add(bins, score)
   claim never panics except ["deep recursion"]
-  claim if is_descending(tallies) { is_descending(result) }
+  claim if is_descending(bins) { is_descending(result) }
   claim every goal: AnyScore {
-    weight_from(result, goal.value) == weight * weight_from(tallies, goal.value - score)
+    weight_from(result, goal.value) == weight * weight_from(bins, goal.value - score)
   }
 
   claim every goal: AnyScore {
-    has_score(result, goal.value) == has_score(tallies, goal.value - score)
+    has_score(result, goal.value) == has_score(bins, goal.value - score)
   }
 
   factor = Nat.from_u64(weight)
-  out = tallies.map(tally => Tally { score: tally.score + score, weight: tally.weight.mul(factor) })
+  out = bins.map(bin => Bin { score: bin.score + score, weight: bin.weight.mul(factor) })
   prove every goal: AnyScore {
-    weight_from(out, goal.value) == weight * weight_from(tallies, goal.value - score)
+    weight_from(out, goal.value) == weight * weight_from(bins, goal.value - score)
   } by {
-    shifted_weight(tallies, out, score, weight, goal.value)
+    shifted_weight(bins, out, score, weight, goal.value)
   }
 
   out
 }
 
-// Joins the tallies of two sets of words. Tied scores become one tally.
-fn merged(left: [Tally], right: [Tally]) -> List<Tally> {
+// Joins the bins of two sets of words. Tied scores become one bin.
+fn merged(left: [Bin], right: [Bin]) -> List<Bin> {
   proved require is_descending(left) and is_descending(right)
   claim is_descending(result)
   claim every goal: AnyScore {
@@ -183,12 +184,12 @@ fn merged(left: [Tally], right: [Tally]) -> List<Tally> {
     has_score(result, goal.value) == (has_score(left, goal.value) or has_score(right, goal.value))
   }
 
-  var out = List<Tally>(), i = 0, j = 0
+  var out = List<Bin>(), i = 0, j = 0
   while i < left.size or j < right.size {
     invariant 0 <= i <= left.size and 0 <= j <= right.size
-    invariant every tally in out {
-      (i == left.size or tally.score > left[i].score)
-        and (j == right.size or tally.score > right[j].score)
+    invariant every bin in out {
+      (i == left.size or bin.score > left[i].score)
+        and (j == right.size or bin.score > right[j].score)
     }
 
     invariant every goal: AnyScore {
@@ -208,7 +209,7 @@ fn merged(left: [Tally], right: [Tally]) -> List<Tally> {
       out.push(right[j])
       j += 1
     } else {
-      out.push(Tally { score: left[i].score, weight: left[i].weight.add(right[j].weight) })
+      out.push(Bin { score: left[i].score, weight: left[i].weight.add(right[j].weight) })
       i += 1
       j += 1
     }
