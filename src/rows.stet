@@ -120,7 +120,8 @@ spec fn has_printed_totals(motif: Motif, sample: Sample, rate: Chance) -> Bool {
   any io.print_error(line) returned _ { line.bytes == totals_line(motif, sample, rate) }
 }
 
-type Total = matches | scored | skipped
+// Names a field of `Totals`, so that one claim can speak of all three.
+type Quantity = matches | scored | skipped
 
 spec fn totals_line(motif: Motif, sample: Sample, rate: Chance) -> [u8] {
   opaque
@@ -132,16 +133,16 @@ spec fn totals_line(motif: Motif, sample: Sample, rate: Chance) -> [u8] {
 }
 
 spec fn file_total(
-  total: Total,
+  quantity: Quantity,
   motif: Motif,
   calibration: Calibration,
   file: SequenceFile,
 ) -> Int {
-  file.sequences.sum(sequence => sequence_total(total, motif, calibration, sequence))
+  file.sequences.sum(sequence => sequence_total(quantity, motif, calibration, sequence))
 }
 
 spec fn sequence_total(
-  total: Total,
+  quantity: Quantity,
   motif: Motif,
   calibration: Calibration,
   sequence: Sequence,
@@ -149,7 +150,7 @@ spec fn sequence_total(
   windows = max(sequence.letters.size - motif.columns.size + 1, 0)
   skipped =
     range_list(0, windows).count(start => scan.is_skipped(motif.columns, sequence.letters, start))
-  match total {
+  match quantity {
     :matches => scan.hits_before(motif.columns, calibration.cutoff, sequence.letters, windows).size
     :scored => windows - skipped
     :skipped => skipped
@@ -162,13 +163,13 @@ spec fn are_totals_of(
   calibration: Calibration,
   sequence: Sequence,
 ) -> Bool {
-  every total: Total {
-    amount(totals, total) == sequence_total(total, motif, calibration, sequence)
+  every quantity: Quantity {
+    amount(totals, quantity) == sequence_total(quantity, motif, calibration, sequence)
   }
 }
 
-spec fn amount(totals: Totals, total: Total) -> Int {
-  match total {
+spec fn amount(totals: Totals, quantity: Quantity) -> Int {
+  match quantity {
     :matches => totals.matches
     :scored => totals.scored
     :skipped => totals.skipped
@@ -210,7 +211,9 @@ spec fn tally_row(motif: Motif, calibration: Calibration, file: SequenceFile) ->
   score = calibration.cutoff
     else return "{name_cell(motif.name)}\t{name_cell(file.name)}\tnone\t{counts}\tNA\tNA\tNA\n".bytes
   if not calibration.chances.has(score) { return [] }
-  if not (0 <= scored <= 1 << 56 and 0 <= matches <= 1 << 56) { return [] }
+
+  // A spec's sums have no limit, but the two calls below are ordinary code, which takes a Size.
+  if not (0 <= scored <= Size.largest() and 0 <= matches <= Size.largest()) { return [] }
   expected = known_expectation(calibration, score, scored) else return []
   ratio = known_ratio(calibration, score, scored, matches) else return []
   "{name_cell(motif.name)}\t{name_cell(file.name)}\t{score}\t{counts}\t{expected}\t{ratio}\n".bytes

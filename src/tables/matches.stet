@@ -35,9 +35,9 @@ fn print_motif_matches(motif: Motif, sample: Sample, rate: Chance, only_best: Bo
   // The two tail columns, by score. Putting a fraction in its lowest terms is slow.
   var tails = Map<Int, Text>(), totals = Totals {}
   for at, file in sample.files {
-    invariant every total: Total {
-      amount(totals, total)
-        == sample.files[..at].sum(earlier => file_total(total, motif, calibration, earlier))
+    invariant every quantity: Quantity {
+      amount(totals, quantity)
+        == sample.files[..at].sum(earlier => file_total(quantity, motif, calibration, earlier))
     }
 
     invariant are_tails_of(tails, calibration)
@@ -75,8 +75,8 @@ fn print_file_matches(
   proved require are_tails_of(tails, calibration)
   claim are_tails_of(tails, calibration)
   claim io.printed() == file_rows(motif, calibration, file, only_best)
-  claim every total: Total {
-    amount(result, total) == file_total(total, motif, calibration, file)
+  claim every quantity: Quantity {
+    amount(result, quantity) == file_total(quantity, motif, calibration, file)
   }
 
   var totals = Totals {}

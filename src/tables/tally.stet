@@ -68,17 +68,18 @@ fn print_file_tally(
 
 // Returns the file's totals, and how many of its sequences have a match.
 fn count_file(motif: Motif, calibration: Calibration, file: SequenceFile) -> (Totals, Size) {
-  claim every total: Total {
-    amount(result.0, total) == file_total(total, motif, calibration, file)
+  claim every quantity: Quantity {
+    amount(result.0, quantity) == file_total(quantity, motif, calibration, file)
   }
 
   claim result.1 == matched_count(motif, calibration, file.sequences)
 
   var totals = Totals {}, matched = 0
   for at, sequence in file.sequences {
-    invariant every total: Total {
-      amount(totals, total)
-        == file.sequences[..at].sum(earlier => sequence_total(total, motif, calibration, earlier))
+    invariant every quantity: Quantity {
+      amount(totals, quantity) == file.sequences[..at].sum(
+        earlier => sequence_total(quantity, motif, calibration, earlier)
+      )
     }
 
     counted = count_sequence(motif, calibration, sequence)
