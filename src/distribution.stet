@@ -15,6 +15,9 @@ part proofs/distribution
 // The weights of A, C, G and T, indexed by `Int(base)`.
 pub type Weights = [u64; 4]
 
+// Every word then weighs 1.
+const unit_weights: Weights = [1, 1, 1, 1]
+
 // An attainable score, the weight of the words that have it, and that of the words that reach it.
 pub data Level { score: Int, weight: Nat, tail: Nat }
 
@@ -90,9 +93,9 @@ pub fn Distribution.of(columns: [Column], weights: Weights) -> Distribution {
 // The distribution in which each weight is a number of words.
 pub fn Distribution.of_word_counts(columns: [Column]) -> Distribution {
   proved require motif.is_summable(columns)
-  claim result.describes(columns, [1, 1, 1, 1]) and result.covers(columns)
+  claim result.describes(columns, words.counting_weights) and result.covers(columns)
 
-  Distribution.of(columns, [1, 1, 1, 1])
+  Distribution.of(columns, unit_weights)
 }
 
 // The chance of drawing one of some words, which weigh this much together.

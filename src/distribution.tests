@@ -38,13 +38,13 @@ test "the distribution is the one that listing the words gives" (
 test "counts beyond 64 bits are exact" {
   // A word scores its number of As and Cs, so 2^100 * C(100, 50) words score 50.
   column: Column = [1, 1, 0, 0]
-  counts = Distribution.of(List.filled(100, column), [1, 1, 1, 1])
+  counts = Distribution.of(List.filled(100, column), unit_weights)
   expect counts.total == nat(4).pow(100)
   expect counts.levels[50].score == 50
   expect counts.levels[50].weight.shr(100).decimal() == "100891344545564193334812497256"
 }
 
 test "scores that are far apart take no more room" {
-  counts = Distribution.of([[Int.max_value(), 0, 0, Int.min_value()]], [1, 1, 1, 1])
+  counts = Distribution.of([[Int.max_value(), 0, 0, Int.min_value()]], unit_weights)
   expect counts.levels.map(level => level.score) == [Int.max_value(), 0, Int.min_value()]
 }

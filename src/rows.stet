@@ -30,8 +30,8 @@ spec fn score_rows(motif: Motif, background: Background) -> [u8] {
 
 spec fn score_row(motif: Motif, chances: Distribution, level: Level) -> [u8] {
   opaque
-  having = words.score_weight(motif.columns, [1, 1, 1, 1], level.score)
-  reaching = words.tail_weight(motif.columns, [1, 1, 1, 1], level.score)
+  having = words.score_weight(motif.columns, words.counting_weights, level.score)
+  reaching = words.tail_weight(motif.columns, words.counting_weights, level.score)
   chance = known_cells(chances, level.weight) else return []
   tail = known_cells(chances, level.tail) else return []
   "{name_cell(motif.name)}\t{level.score}\t{having}\t{reaching}\t{chance}\t{tail}\n".bytes
@@ -41,7 +41,7 @@ spec fn cutoff_row(motif: Motif, background: Background, rate: Chance) -> [u8] {
   opaque
   calibration = known_calibration(motif, background, rate) else return []
   score = calibration.cutoff else return "{name_cell(motif.name)}\tnone\tNA\tNA\tNA\n".bytes
-  reaching = words.tail_weight(motif.columns, [1, 1, 1, 1], score)
+  reaching = words.tail_weight(motif.columns, words.counting_weights, score)
   if not calibration.chances.has(score) { return [] }
   tail = known_tail(calibration, score) else return []
   "{name_cell(motif.name)}\t{score}\t{reaching}\t{tail}\n".bytes

@@ -9,6 +9,10 @@ part proofs/words
 // Lets a claim speak of every whole number, where `every score: Int` stops at 64 bits.
 pub spec data AnyScore { value: Int }
 
+// With these, the weight of some words is their number. The code has its own, which claims compare
+// with these.
+pub const counting_weights: Weights = [1, 1, 1, 1]
+
 pub spec fn all_words(size: Int) -> [List<Base>] {
   claim every word in result { word.size == max(size, 0) }
 

@@ -32,7 +32,7 @@ fn print_motif_scores(motif: Motif, background: Background) {
 }
 
 fn print_score(motif: Motif, counts: Distribution, chances: Distribution, level: Level) {
-  proved require counts.describes(motif.columns, [1, 1, 1, 1])
+  proved require counts.describes(motif.columns, words.counting_weights)
   proved require counts.has(level.score) and chances.has(level.score)
   claim io.printed() == score_row(motif, chances, level)
 
