@@ -1,9 +1,9 @@
 // The background model, in which each letter of a word is drawn by itself, with its frequency in
 // some sequences, or with one that the user gives.
 import big { Nat }
-import ./chance { Chance }
 import ./distribution { Weights }
 import ./dna { Base, Letter }
+import ./fraction { Fraction }
 
 // How often each letter occurs on the strand that's written in the files.
 pub data Census { bases: [Size; 4] = [0; 4], unknown: Size = 0 }
@@ -81,7 +81,7 @@ pub GcShare is FromText {
   misfit = "has to be above 0 and below 1, such as 0.41, with a denominator of at most 10^15"
 
   fn read(text: Str) -> GcShare? {
-    (top, bottom) = (try Chance.read(text)).lowest_terms()
+    (top, bottom) = (try fraction.parse_chance(text)).lowest_terms()
     (numerator, denominator) = (try top.to_u64(), try bottom.to_u64())
     if not (0 < numerator < denominator <= max_share_denominator) { return none }
     GcShare { numerator, denominator }
@@ -108,11 +108,11 @@ pub fn Background.has_every_base(self) -> Bool {
   @at_pairs > 0 and @gc_pairs > 0
 }
 
-pub fn Background.frequency(self, base: Base) -> Chance {
+pub fn Background.frequency(self, base: Base) -> Fraction {
   claim result.numerator.value() == @weights()[Int(base)]
   claim result.denominator.value() == 2 * (@at_pairs + @gc_pairs)
 
-  Chance {
+  Fraction {
     numerator: Nat.from_u64(@weights()[Int(base)]),
     denominator: Nat.from_u64(@weights().sum()),
   }

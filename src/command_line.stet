@@ -3,7 +3,7 @@ import cli
 import io
 import system { Setting }
 import ./background { GcShare }
-import ./chance { Chance }
+import ./fraction { Fraction }
 import ./inputs
 
 // Sets exact significance cutoffs for DNA motifs, and scans FASTA files with them.
@@ -23,10 +23,22 @@ pub type FastaFiles = List<cli.FileOrDash> where it.size > 0
 
 pub Command is cli.Cli
 
+pub data Rate { chance: Fraction }
+
+pub Rate is Shown {
+  fn text(self) -> Text { @chance.exact() }
+}
+
+pub Rate is FromText {
+  misfit = "has to be a chance from 0 to 1, such as 0.0001, 1/10000 or 1e-4 (up to e-9999)"
+
+  fn read(text: Str) -> Rate? { Rate { chance: try fraction.parse_chance(text) } }
+}
+
 // Each option that takes a value has to be listed in `takes_value` too.
 
 pub data Limit {
-  rate: Chance,  // the tolerable chance of a match in one window on one strand, such as 1e-4
+  rate: Rate,  // the tolerable chance of a match in one window on one strand, such as 1e-4
 }
 
 // The background that the user chose, if any.

@@ -1,7 +1,7 @@
 // Chooses the score from which a motif's matches are significant.
 import ./background { Background }
-import ./chance { Chance }
 import ./distribution { Distribution, Level, Weights }
+import ./fraction { Fraction }
 import ./motif { Column, Motif }
 import ./words { AnyScore }
 
@@ -9,16 +9,16 @@ import ./words { AnyScore }
 pub data Calibration { chances: Distribution, cutoff: Int? }
 
 // Whether words that weigh this much together are no likelier than the rate.
-spec fn is_within(rate: Chance, weight: Int, columns: [Column], weights: Weights) -> Bool {
+spec fn is_within(rate: Fraction, weight: Int, columns: [Column], weights: Weights) -> Bool {
   weight * rate.denominator.value() <= rate.numerator.value() * words.total_weight(columns, weights)
 }
 
-spec fn qualifies(score: Int, columns: [Column], weights: Weights, rate: Chance) -> Bool {
+spec fn qualifies(score: Int, columns: [Column], weights: Weights, rate: Fraction) -> Bool {
   words.is_attainable(columns, score)
     and is_within(rate, words.tail_weight(columns, weights, score), columns, weights)
 }
 
-pub fn calibrate(motif: Motif, background: Background, rate: Chance) -> Calibration {
+pub fn calibrate(motif: Motif, background: Background, rate: Fraction) -> Calibration {
   spec columns = motif.columns
   spec weights = background.weights()
 
@@ -51,7 +51,7 @@ pub fn calibrate(motif: Motif, background: Background, rate: Chance) -> Calibrat
 }
 
 // The chance that a random word reaches this score, which has to be attainable.
-pub fn Calibration.tail_chance(self, score: Int) -> Chance {
+pub fn Calibration.tail_chance(self, score: Int) -> Fraction {
   proved require @chances.has(score)
   claim never panics
   claim every columns: List<Column> {

@@ -2,7 +2,7 @@
 const ya = Motif { name: "ya", columns: [[-2, 1, -2, 2], [2, -2, 1, -2]] }
 
 fn cutoff_at(rate: Str, motif: Motif = ya, background: Background = Background.uniform()) -> Int? {
-  calibrate(motif, background, Chance.read(rate) else panic("not a chance")).cutoff
+  calibrate(motif, background, fraction.parse_chance(rate) else panic("not a chance")).cutoff
 }
 
 test "a tail chance that equals the rate meets it, and one just above doesn't" {

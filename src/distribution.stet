@@ -5,8 +5,8 @@
 // weights of 1, a score's weight is its number of words. With letter counts, it's the numerator of
 // the score's chance.
 import big { Nat }
-import ./chance { Chance }
 import ./dna { Base }
+import ./fraction { Fraction }
 import ./motif { Column }
 import ./words { AnyScore }
 
@@ -99,12 +99,12 @@ pub fn Distribution.of_word_counts(columns: [Column]) -> Distribution {
 }
 
 // The chance of drawing one of some words, which weigh this much together.
-pub fn Distribution.chance(self, weight: Nat) -> Chance {
+pub fn Distribution.chance(self, weight: Nat) -> Fraction {
   require not @total.is_zero()
 
   claim result.numerator == weight and result.denominator == @total
 
-  Chance { numerator: weight, denominator: @total }
+  Fraction { numerator: weight, denominator: @total }
 }
 
 // The level of a score that some word has.

@@ -92,14 +92,14 @@ fn run(command: Command) {
     command is :cutoffs(motif_file, fasta, limit, choice)
       and inputs.read_motifs(motif_file) returned motifs
       and measuring.find_background(choice, fasta, none) returned background
-      and rate == limit.rate
+      and rate == limit.rate.chance
   }
 
   claim before report.print_matches(motifs, sample, rate, only_best) {
     command is :scan(motif_file, fasta, limit, choice, filter)
       and inputs.read_motifs(motif_file) returned motifs
       and read_sample(fasta, choice) returned sample
-      and rate == limit.rate
+      and rate == limit.rate.chance
       and only_best == filter.best
   }
 
@@ -107,7 +107,7 @@ fn run(command: Command) {
     command is :tally(motif_file, fasta, limit, choice)
       and inputs.read_motifs(motif_file) returned motifs
       and read_sample(fasta, choice) returned sample
-      and rate == limit.rate
+      and rate == limit.rate.chance
   }
 
   match command {
@@ -118,15 +118,15 @@ fn run(command: Command) {
     }
     :cutoffs(motif_file, fasta, limit, choice) => {
       motifs = inputs.read_motifs(motif_file)
-      report.print_cutoffs(motifs, measuring.find_background(choice, fasta), limit.rate)
+      report.print_cutoffs(motifs, measuring.find_background(choice, fasta), limit.rate.chance)
     }
     :scan(motif_file, fasta, limit, choice, filter) => {
       motifs = inputs.read_motifs(motif_file)
-      report.print_matches(motifs, read_sample(fasta, choice), limit.rate, filter.best)
+      report.print_matches(motifs, read_sample(fasta, choice), limit.rate.chance, filter.best)
     }
     :tally(motif_file, fasta, limit, choice) => {
       motifs = inputs.read_motifs(motif_file)
-      report.print_tally(motifs, read_sample(fasta, choice), limit.rate)
+      report.print_tally(motifs, read_sample(fasta, choice), limit.rate.chance)
     }
   }
 }

@@ -6,11 +6,11 @@
 import big { Nat }
 import io
 import ./background { Background }
-import ./chance { Chance }
 import ./cutoff { Calibration }
 import ./distribution { Distribution, Level }
 import ./dna { Base, Letter }
 import ./fasta { Sequence }
+import ./fraction { Fraction }
 import ./inputs { SequenceFile }
 import ./measuring { Measurement }
 import ./motif { Column, Motif }
@@ -35,8 +35,8 @@ fn cutoff_summary(calibration: Calibration) -> Text {
   "no score meets the rate: the highest, {best}, has tail chance {calibration.tail_chance(best).rounded()}"
 }
 
-// A chance takes two columns: one to read or sort by, and one that's exact.
-fn chance_cells(chance: Chance) -> Text { "{chance.rounded()}\t{chance.exact()}" }
+// A fraction takes two columns: one to read or sort by, and one that's exact.
+fn fraction_cells(number: Fraction) -> Text { "{number.rounded()}\t{number.exact()}" }
 
 // A table reader would take a bare quote for the start of a cell that runs on to the next one.
 fn name_cell(name: Str) -> Text {

@@ -6,21 +6,23 @@
 part of report
 
 // To a proof, these are none if the call doesn't return.
-fn known_calibration(motif: Motif, background: Background, rate: Chance) -> Calibration? {
+fn known_calibration(motif: Motif, background: Background, rate: Fraction) -> Calibration? {
   cutoff.calibrate(motif, background, rate)
 }
 
 fn known_tail(calibration: Calibration, score: Int) -> Text? {
   proved require calibration.chances.has(score)
 
-  chance_cells(calibration.tail_chance(score))
+  fraction_cells(calibration.tail_chance(score))
 }
 
 fn known_chances(motif: Motif, background: Background) -> Distribution? {
   Distribution.of(motif.columns, background.weights())
 }
 
-fn known_cells(chances: Distribution, weight: Nat) -> Text? { chance_cells(chances.chance(weight)) }
+fn known_cells(chances: Distribution, weight: Nat) -> Text? {
+  fraction_cells(chances.chance(weight))
+}
 
 spec fn score_rows(motif: Motif, background: Background) -> [u8] {
   opaque
@@ -37,7 +39,7 @@ spec fn score_row(motif: Motif, chances: Distribution, level: Level) -> [u8] {
   "{name_cell(motif.name)}\t{level.score}\t{having}\t{reaching}\t{chance}\t{tail}\n".bytes
 }
 
-spec fn cutoff_row(motif: Motif, background: Background, rate: Chance) -> [u8] {
+spec fn cutoff_row(motif: Motif, background: Background, rate: Fraction) -> [u8] {
   opaque
   calibration = known_calibration(motif, background, rate) else return []
   score = calibration.cutoff else return "{name_cell(motif.name)}\tnone\tNA\tNA\tNA\n".bytes
@@ -47,7 +49,7 @@ spec fn cutoff_row(motif: Motif, background: Background, rate: Chance) -> [u8] {
   "{name_cell(motif.name)}\t{score}\t{reaching}\t{tail}\n".bytes
 }
 
-spec fn motif_rows(motif: Motif, sample: Sample, rate: Chance, only_best: Bool) -> [u8] {
+spec fn motif_rows(motif: Motif, sample: Sample, rate: Fraction, only_best: Bool) -> [u8] {
   opaque
   calibration = known_calibration(motif, sample.background, rate) else return []
   sample.files.flat_map(file => file_rows(motif, calibration, file, only_best))
@@ -116,14 +118,14 @@ spec fn match_row(
 }
 
 // Whether standard error has had the line with this motif's totals, over all the files.
-spec fn has_printed_totals(motif: Motif, sample: Sample, rate: Chance) -> Bool {
+spec fn has_printed_totals(motif: Motif, sample: Sample, rate: Fraction) -> Bool {
   any io.print_error(line) returned _ { line.bytes == totals_line(motif, sample, rate) }
 }
 
 // Names a field of `Totals`, so that one claim can speak of all three.
 type Quantity = matches | scored | skipped
 
-spec fn totals_line(motif: Motif, sample: Sample, rate: Chance) -> [u8] {
+spec fn totals_line(motif: Motif, sample: Sample, rate: Fraction) -> [u8] {
   opaque
   calibration = known_calibration(motif, sample.background, rate) else return []
   matches = sample.files.sum(file => file_total(:matches, motif, calibration, file))
@@ -185,7 +187,7 @@ spec fn are_tails_of(tails: Map<Int, Text>, calibration: Calibration) -> Bool {
 fn known_expectation(calibration: Calibration, score: Int, scored: Size) -> Text? {
   proved require calibration.chances.has(score)
 
-  chance_cells(expected_matches(scored, calibration.tail_chance(score)))
+  fraction_cells(expected_matches(scored, calibration.tail_chance(score)))
 }
 
 fn known_ratio(calibration: Calibration, score: Int, scored: Size, matches: Size) -> Text? {
@@ -194,7 +196,7 @@ fn known_ratio(calibration: Calibration, score: Int, scored: Size, matches: Size
   ratio_cell(matches, expected_matches(scored, calibration.tail_chance(score)))
 }
 
-spec fn tally_rows(motif: Motif, sample: Sample, rate: Chance) -> [u8] {
+spec fn tally_rows(motif: Motif, sample: Sample, rate: Fraction) -> [u8] {
   opaque
   calibration = known_calibration(motif, sample.background, rate) else return []
   sample.files.flat_map(file => tally_row(motif, calibration, file))
@@ -234,7 +236,7 @@ spec fn are_expectations_of(expectations: Map<Size, Text>, calibration: Calibrat
 // Under one background, files that are scanned together have the rows that they have apart.
 pub proof fn files_keep_their_rows(
   motif: Motif,
-  rate: Chance,
+  rate: Fraction,
   only_best: Bool,
   first: Sample,
   second: Sample,

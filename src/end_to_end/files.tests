@@ -2,7 +2,7 @@
 // common.
 import server/scenarios { CommandResult, run_command, write_file }
 import ../main {
-  scores_header, tg_motif, cutoffs_header, fasta_text, refusal, tabbed, table_text, with_tool,
+  cutoffs_header, fasta_text, refusal, scores_header, tabbed, table_text, tg_motif, with_tool,
   ya_motif,
 }
 import ../model

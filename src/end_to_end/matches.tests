@@ -1,7 +1,7 @@
 // The table and the totals that `scan` prints.
 import server/scenarios { CommandResult, run_command, write_file }
 import ../main {
-  tg_motif, expect_best, scan_header, tabbed, tg_only_motif, with_several_inputs, with_tool,
+  expect_best, scan_header, tabbed, tg_motif, tg_only_motif, with_several_inputs, with_tool,
 }
 
 test "matches are printed with their tail chances, and windows are counted" with scenarios {

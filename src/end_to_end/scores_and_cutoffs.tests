@@ -1,6 +1,6 @@
 // The tables that `scores` and `cutoffs` print.
 import server/scenarios { CommandResult, run_command, write_file }
-import ../main { cutoffs_header, scores_header, tg_motif, tabbed, with_several_inputs, with_tool }
+import ../main { cutoffs_header, scores_header, tabbed, tg_motif, with_several_inputs, with_tool }
 
 test "each attainable score is listed with its words and its chance" with scenarios {
   expected = """

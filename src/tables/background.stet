@@ -2,11 +2,11 @@
 part of report
 
 pub fn print_background(measurement: Measurement) {
-  claim never panics except ["deep recursion", Chance.rounded, chance.quotient]
+  claim never panics except ["deep recursion", Fraction.rounded, fraction.quotient]
 
   Console.print("letter\tcount\tfrequency\texact_frequency")
   for base in Base.all {
-    frequency = chance_cells(measurement.background.frequency(base))
+    frequency = fraction_cells(measurement.background.frequency(base))
     Console.print("{Char(base.symbol)}\t{measurement.census.bases[Int(base)]}\t{frequency}")
   }
 

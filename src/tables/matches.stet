@@ -4,8 +4,8 @@ part of report
 const matches_header = "motif\tfile\tsequence\tstart\tend\tstrand\tword\tscore\ttail\texact_tail"
 
 // The totals for each motif go to standard error, so that the output is only the table.
-pub fn print_matches(motifs: [Motif], sample: Sample, rate: Chance, only_best: Bool) {
-  claim never panics except ["deep recursion", Chance.rounded, chance.quotient, Totals.add]
+pub fn print_matches(motifs: [Motif], sample: Sample, rate: Fraction, only_best: Bool) {
+  claim never panics except ["deep recursion", Fraction.rounded, fraction.quotient, Totals.add]
   claim io.printed()
     == "{matches_header}\n".bytes
       + motifs.flat_map(motif => motif_rows(motif, sample, rate, only_best))
@@ -25,7 +25,7 @@ pub fn print_matches(motifs: [Motif], sample: Sample, rate: Chance, only_best: B
   }
 }
 
-fn print_motif_matches(motif: Motif, sample: Sample, rate: Chance, only_best: Bool) {
+fn print_motif_matches(motif: Motif, sample: Sample, rate: Fraction, only_best: Bool) {
   claim io.printed() == motif_rows(motif, sample, rate, only_best)
   claim has_printed_totals(motif, sample, rate)
 
@@ -174,6 +174,6 @@ fn print_row(
   place = "{found.start + 1}\t{found.start + width}"
   word = found.word(width, sequence.letters)
   tail =
-    tails.get_or_insert_by(found.score, () => chance_cells(calibration.tail_chance(found.score)))
+    tails.get_or_insert_by(found.score, () => fraction_cells(calibration.tail_chance(found.score)))
   Console.print("{names}\t{place}\t{found.strand.sign}\t{word}\t{found.score}\t{tail}")
 }

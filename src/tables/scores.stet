@@ -4,7 +4,7 @@ part of report
 const scores_header = "motif\tscore\twords\twords_reaching\tchance\texact_chance\ttail\texact_tail"
 
 pub fn print_scores(motifs: [Motif], background: Background) {
-  claim never panics except ["deep recursion", Chance.rounded, chance.quotient]
+  claim never panics except ["deep recursion", Fraction.rounded, fraction.quotient]
   claim io.printed()
     == "{scores_header}\n".bytes + motifs.flat_map(motif => score_rows(motif, background))
 
@@ -37,8 +37,8 @@ fn print_score(motif: Motif, counts: Distribution, chances: Distribution, level:
   claim io.printed() == score_row(motif, chances, level)
 
   counted = counts.level_of(level.score)
-  chance = chance_cells(chances.chance(level.weight))
-  tail = chance_cells(chances.chance(level.tail))
+  chance = fraction_cells(chances.chance(level.weight))
+  tail = fraction_cells(chances.chance(level.tail))
   Console.print(
     "{name_cell(motif.name)}\t{level.score}\t{counted.weight}\t{counted.tail}\t{chance}\t{tail}"
   )

@@ -3,8 +3,8 @@ part of report
 
 const tally_header = "motif\tfile\tcutoff\tsequences\tsequences_matched\tscored\tskipped\tmatches\texpected\texact_expected\tratio"
 
-pub fn print_tally(motifs: [Motif], sample: Sample, rate: Chance) {
-  claim never panics except ["deep recursion", Chance.rounded, chance.quotient, Totals.add]
+pub fn print_tally(motifs: [Motif], sample: Sample, rate: Fraction) {
+  claim never panics except ["deep recursion", Fraction.rounded, fraction.quotient, Totals.add]
   claim io.printed()
     == "{tally_header}\n".bytes + motifs.flat_map(motif => tally_rows(motif, sample, rate))
 
@@ -18,7 +18,7 @@ pub fn print_tally(motifs: [Motif], sample: Sample, rate: Chance) {
   }
 }
 
-fn print_motif_tally(motif: Motif, sample: Sample, rate: Chance) {
+fn print_motif_tally(motif: Motif, sample: Sample, rate: Fraction) {
   claim io.printed() == tally_rows(motif, sample, rate)
 
   calibration = cutoff.calibrate(motif, sample.background, rate)
@@ -56,7 +56,7 @@ fn print_file_tally(
   counts = "{file.sequences.size}\t{matched}\t{scored}\t{skipped}\t{matches}"
   if calibration.cutoff is some(score) {
     expected = expected_matches(scored, calibration.tail_chance(score))
-    cells = expectations.get_or_insert_by(scored, () => chance_cells(expected))
+    cells = expectations.get_or_insert_by(scored, () => fraction_cells(expected))
     ratio = ratio_cell(matches, expected)
     Console.print(
       "{name_cell(motif.name)}\t{name_cell(file.name)}\t{score}\t{counts}\t{cells}\t{ratio}"
@@ -98,19 +98,19 @@ fn count_sequence(motif: Motif, calibration: Calibration, sequence: Sequence) ->
   walk.totals
 }
 
-// Each window is scored on two strands. This is no probability, so it may be above 1.
-fn expected_matches(scored: Size, tail: Chance) -> Chance {
+// Each window is scored on two strands.
+fn expected_matches(scored: Size, tail: Fraction) -> Fraction {
   claim result.numerator.value() == 2 * scored * tail.numerator.value()
   claim result.denominator == tail.denominator
 
-  Chance { ..tail, numerator: tail.numerator.mul(Nat.from_u64(u64(2 * scored))) }
+  Fraction { ..tail, numerator: tail.numerator.mul(Nat.from_u64(u64(2 * scored))) }
 }
 
-fn ratio_cell(matches: Size, expected: Chance) -> Text {
+fn ratio_cell(matches: Size, expected: Fraction) -> Text {
   ratio_of(matches, expected)?.rounded() else "NA"
 }
 
-fn ratio_of(matches: Size, expected: Chance) -> Chance? {
+fn ratio_of(matches: Size, expected: Fraction) -> Fraction? {
   claim (result is none) == (expected.numerator.value() == 0)
   claim if result is some(ratio) {
     ratio.numerator.value() * expected.numerator.value()
@@ -118,7 +118,7 @@ fn ratio_of(matches: Size, expected: Chance) -> Chance? {
   }
 
   if expected.numerator.is_zero() { return none }
-  Chance {
+  Fraction {
     numerator: expected.denominator.mul(Nat.from_u64(u64(matches))),
     denominator: expected.numerator,
   }

@@ -1,10 +1,10 @@
-// Probabilities as exact fractions, and how they're read and printed.
+// Exact fractions, for chances, expected counts and ratios, and how they're read and printed.
 import big { Nat }
 
-// The fraction needn't be in its lowest terms. `tally` also has two that may be above 1.
-pub data Chance { numerator: Nat, denominator: Nat } where not denominator.is_zero()
+// It needn't be in its lowest terms.
+pub data Fraction { numerator: Nat, denominator: Nat } where not denominator.is_zero()
 
-pub fn Chance.is_at_most(self, limit: Chance) -> Bool {
+pub fn Fraction.is_at_most(self, limit: Fraction) -> Bool {
   claim result
     == (@numerator.value() * limit.denominator.value()
       <= limit.numerator.value() * @denominator.value())
@@ -12,20 +12,20 @@ pub fn Chance.is_at_most(self, limit: Chance) -> Bool {
   @numerator.mul(limit.denominator).compare(limit.numerator.mul(@denominator)) <= 0
 }
 
-pub fn Chance.lowest_terms(self) -> (Nat, Nat) {
+pub fn Fraction.lowest_terms(self) -> (Nat, Nat) {
   common = @numerator.gcd(@denominator)
   (quotient(@numerator, common), quotient(@denominator, common))
 }
 
 // The fraction in its lowest terms, such as 3/64. Zero is 0/1.
-pub fn Chance.exact(self) -> Text {
+pub fn Fraction.exact(self) -> Text {
   (numerator, denominator) = @lowest_terms()
   "{numerator}/{denominator}"
 }
 
 // Four significant digits, such as 4.688e-02, with a half rounded up. This uses no floats, so it
 // never underflows to 0.
-pub fn Chance.rounded(self) -> Text {
+pub fn Fraction.rounded(self) -> Text {
   if @numerator.is_zero() { return "0.000e+00" }
 
   // A bit is less than a third of a digit, so this many places give at least five digits.
@@ -40,45 +40,33 @@ pub fn Chance.rounded(self) -> Text {
   "{kept[..1]}.{kept[1..4]}e{sign}{exponent.abs().zero_pad(2)}"
 }
 
-pub Chance is Shown {
-  fn text(self) -> Text { @exact() }
+// Reads a number from 0 to 1, such as 0.0001, 1/10000 or 1e-4.
+pub fn parse_chance(text: Str) -> Fraction? {
+  (top, bottom) = text.cut('/')
+  chance = try if bottom is some(digits) { parse_fraction(top, digits) } else { parse_decimal(top) }
+  if chance.numerator.compare(chance.denominator) > 0 { return none }
+  chance
 }
 
-pub Chance is FromText {
-  misfit = "has to be a chance from 0 to 1, such as 0.0001, 1/10000 or 1e-4 (up to e-9999)"
-
-  fn read(text: Str) -> Chance? {
-    (top, bottom) = text.cut('/')
-    chance = try if bottom is some(digits) {
-      parse_fraction(top, digits)
-    } else {
-      parse_decimal(top)
-    }
-
-    if chance.numerator.compare(chance.denominator) > 0 { return none }
-    chance
-  }
-}
-
-fn parse_fraction(top: Str, bottom: Str) -> Chance? {
+fn parse_fraction(top: Str, bottom: Str) -> Fraction? {
   numerator = try Nat.parse_decimal(top, top.size)
   denominator = try Nat.parse_decimal(bottom, bottom.size)
   if denominator.is_zero() { return none }
-  Chance { numerator, denominator }
+  Fraction { numerator, denominator }
 }
 
 // A power of ten is written out in full, so a few more digits in its exponent would fill the
 // memory.
 type Exponent = Int where -9999 <= it <= 9999
 
-fn parse_decimal(text: Str) -> Chance? {
+fn parse_decimal(text: Str) -> Fraction? {
   lower = text.lower_ascii()
   (mantissa, written_exponent) = lower.cut('e')
   exponent = try Exponent.of(try (written_exponent else "0").to_int())
   (whole, written_decimals) = mantissa.cut('.')
   decimals = written_decimals else ""
   digits = try Nat.parse_decimal("{whole}{decimals}", mantissa.size)
-  Chance {
+  Fraction {
     numerator: digits.mul(power_of_ten(max(exponent, 0))),
     denominator: power_of_ten(decimals.size + max(-exponent, 0)),
   }

@@ -1,4 +1,4 @@
-fn chance(text: Str) -> Chance { Chance.read(text) else panic("not a chance") }
+fn chance(text: Str) -> Fraction { parse_chance(text) else panic("not a chance") }
 
 test "a chance is read exactly, however it's written" {
   expect chance(each("0.0001", ".00010", "1e-4", "10E-5", "0.000001e+2", "3/30000")).exact()
@@ -28,9 +28,9 @@ test "a rate means the same as a decimal, with an exponent and as a fraction" (
 }
 
 test "anything else is refused" {
-  expect Chance.read(each("", ".", "e-4", "1e", "5%", " 0.1", "0.1.2", "nan", "0x1")) is none
-  expect Chance.read(each("-0.1", "1.00000000000000000001", "1e1", "3/2", "1/0", "0/0")) is none
-  expect Chance.read(each("0.5/2", "1/2/3", "1/", "1e-10000")) is none
+  expect parse_chance(each("", ".", "e-4", "1e", "5%", " 0.1", "0.1.2", "nan", "0x1")) is none
+  expect parse_chance(each("-0.1", "1.00000000000000000001", "1e1", "3/2", "1/0", "0/0")) is none
+  expect parse_chance(each("0.5/2", "1/2/3", "1/", "1e-10000")) is none
 }
 
 test "chances that a float can't tell apart are compared exactly" {
@@ -67,7 +67,7 @@ test "a number above 1 has its four digits too, however large it is" {
   for zeros in 0..200 {
     for (digits, kept, places) in [(12, "1.200", 1), (10_005, "1.001", 4), (99_995, "1.000", 5)] {
       numerator = Nat.from_u64(u64(3 * digits)).mul(power_of_ten(zeros))
-      expect Chance { numerator, denominator: Nat.from_u64(3) }.rounded()
+      expect Fraction { numerator, denominator: Nat.from_u64(3) }.rounded()
         == "{kept}e+{(zeros + places).zero_pad(2)}"
     }
   }
