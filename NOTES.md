@@ -70,9 +70,6 @@ None.
 - The background has no pseudocounts.
 - `--background` files with no known letter at all get the same message as those that lack a pair of
   letters, `the background gives some letter no chance`.
-- The rate isn't corrected for the number of windows, strands or motifs.
-- A score is attainable if any DNA word has it, even one with a letter that the sequences lack. So its
-  chance may be 0.
 - A window never spans two sequences. It's counted once, though it's scored on both strands.
 - Overlapping matches are all reported. A sequence's are ordered by their starts, with `+` before `-`.
 - A tab or another control character in a file's name is printed as U+FFFD, so it can't add a column.

@@ -1,10 +1,43 @@
 # motifcut
 
-Counts how many DNA words reach each score under a motif table, sets an exact significance cutoff,
-and scans both strands of FASTA files with it. Every chance is an exact fraction, and the words are
-never listed.
+motifcut finds short patterns in DNA, such as the sites where a protein binds. You give it a table that
+scores each pattern, your sequences, and a tolerable rate of chance matches. It works out the score that
+a match has to reach, and prints every match on both strands. Every chance is an exact fraction, so no
+match is let in or left out by rounding.
 
-## Running it
+## How a word is scored
+
+A *motif* is a table that gives a whole-number score to each letter at each position. This one is the
+first in [examples/motifs.txt](examples/motifs.txt):
+
+```
+>tata TATAAA, or nearly
+A [ -3  4 -3  4  3  4 ]
+C [ -2 -4 -4 -4 -4 -3 ]
+G [ -3 -4 -4 -4 -4 -1 ]
+T [  4 -2  4 -1  1 -2 ]
+```
+
+It has six positions, so it scores *words* of six letters. A word's score is the sum of its letters'
+scores, each taken from its own position. So TATAAA scores 4 + 4 + 4 + 4 + 3 + 4 = 23, and TATATA
+scores 21.
+
+A score's *tail chance* is the chance that a random word scores at least that much. The letters of a
+random word are drawn independently, at frequencies that are called the *background*. Unless you choose
+one, it's measured from your sequences. Both strands are counted, so A is as likely as T, and C as G.
+
+The *cutoff* is the lowest score that some word has and whose tail chance is at most your rate. If even
+the highest score is too likely, there's no cutoff, and the program says so.
+
+A scan looks at each *window* of a sequence, which is a run of as many letters as the motif has
+positions. It scores the window as it's written and as its reverse complement, and each of those that
+reaches the cutoff is a *match*. A window with an unknown letter, such as N, is skipped and counted
+separately.
+
+## Scanning sequences
+
+From the top of the project, these commands build the program and scan two promoters for two motifs,
+with a tolerable rate of one chance match in a thousand:
 
     stet build -o tmp/motifcut
     cd examples
@@ -18,7 +51,7 @@ That prints the matches, with tabs between the columns:
     tata   promoters.fa  gene2     4      9    -       TATATA  21     2.829e-04  85766121/303177500672
     tata   promoters.fa  gene2     15     20   -       TATAAA  23     1.414e-04  85766121/606355001344
 
-and, on standard error, each motif's cutoff and totals:
+It also prints each motif's cutoff and totals, on standard error:
 
     tata: cutoff 18, with tail chance 5.927e-04
     tata: matches 4, windows scored 31, windows skipped 9
@@ -26,10 +59,10 @@ and, on standard error, each motif's cutoff and totals:
     short: matches 0, windows scored 43, windows skipped 5
 
 `start` and `end` count from 1 on the forward strand, and include both ends. `word` is read on the
-match's own strand. `tail` is the chance that a random word scores at least as much.
+match's own strand. `tail` is the tail chance of its score, and `exact_tail` is the same chance before
+it's rounded. The second motif, `short`, has only two positions, so none of its scores is rare enough.
 
-In every table, a motif's, file's or sequence's name that has a `"` is printed between double quotes, with
-each of its own doubled, so `"my` is `"""my"`. Other names, and those on standard error, aren't quoted.
+## The commands
 
 | Command | Prints |
 |-|-|
@@ -40,27 +73,27 @@ each of its own doubled, so `"my` is `"""my"`. Other names, and those on standar
 | `tally MOTIFS FASTA... --rate RATE` | each motif's matches in each file, beside the number that chance would give |
 
 - **RATE** is the tolerable chance of a match in one window on one strand, as in `0.0001`, `1e-4` or
-  `1/10000`. The cutoff is the lowest attainable score whose tail chance is at most that.
-- **MOTIFS** is a file of tables like [examples/motifs.txt](examples/motifs.txt). Each has a `>name`
-  and a row of whole numbers for each of A, C, G and T. They're used as scores just as they stand, so
-  turn a table of counts into scores first. A last row with neither a closing bracket nor a final LF
-  is refused, since it may be cut short. A cut between tables can't be noticed.
-- **FASTA** may be a pipe, or `-` for standard input, which is how to read a compressed file. Unless
-  you choose a background, it's measured from all the files together. A FASTA file needs no last line
-  end, and most cuts in one can't be noticed, so check that `zcat` succeeded too, as `set -o pipefail`
-  does. `U` and `u` in a sequence are read, counted and printed as T. Two FASTA arguments that are
-  spelled exactly alike, `-` included, are a wrong command line. Other spellings, such as `a.fa` and
-  `./a.fa`, links and copies count as separate files.
+  `1/10000`. It isn't corrected for the number of windows, strands or motifs.
+- **MOTIFS** is a file of tables like the one above. Each has a `>name`, and a row of whole numbers for
+  each of A, C, G and T. A last row with neither a closing bracket nor a final LF is refused, since it
+  may be cut short.
+- **FASTA** is a file of sequences. It may be a pipe, or `-` for standard input, which is how to read a
+  compressed file. Unless you choose a background, it's measured from all the files together. `U` and
+  `u` in a sequence are read, counted and printed as T. Two FASTA arguments that are spelled exactly
+  alike, `-` included, are a wrong command line.
 
-It exits with 0 when it has an answer, even one with no cutoff or no match, with 1 for a file that it
-can't use, and with 2 for a wrong command line. It exits with 101 if the table can't be written, as on
-a full disk, with 102 if it's refused memory, and with 141 if its pipe is closed. The table is then
+In every table, a motif's, file's or sequence's name that has a `"` is printed between double quotes, with
+each of its own doubled, so `"my` is `"""my"`. Other names, and those on standard error, aren't quoted.
+
+The program exits with 0 when it has an answer, even one with no cutoff or no match, with 1 for a file
+that it can't use, and with 2 for a wrong command line. It exits with 101 if the table can't be written,
+as on a full disk, with 102 if it's refused memory, and with 141 if its pipe is closed. The table is then
 incomplete. A line that can't be written to standard error doesn't change the exit code.
 
 ## Showing just the best matches
 
 With `--best`, `scan` prints only each motif's highest-scoring match in each sequence, over both strands
-together. Still in examples/:
+together. This command is also run in examples/:
 
     ../tmp/motifcut scan motifs.txt promoters.fa --rate 0.001 --best
 
@@ -105,7 +138,7 @@ the two. MOTIFS may stand in that place, and anything may follow a one-word form
 
 ## Comparing sets of sequences
 
-Still in examples/, this compares the promoters with some controls, under the controls' background:
+Run in examples/, this command compares the promoters with some controls, under the controls' background:
 
     ../tmp/motifcut tally motifs.txt promoters.fa controls.fa --background controls.fa --rate 0.001
 
@@ -130,7 +163,27 @@ Standard error only gets a line for each motif that has no cutoff:
 window's two strands. One repeat or palindrome can give several matches, and a large ratio may rest on
 very few, as it does here.
 
+## Limits
+
+- **A table's numbers are used as scores just as they stand.** Turn a table of counts into scores first.
+- **A gap in an aligned FASTA file is an unknown letter.** It splits a site, so `TAT-AAA` has no match
+  for `tata`, and the only sign is the count of skipped windows. It also counts in `start` and `end`, so
+  the site in `---TATAAAC` starts at 4.
+- **Sequences that lack C and G, or A and T, can get a cutoff that they can never reach.** A word with a
+  missing letter still has its score, but it has no chance, and a tail chance of 0 meets any rate. If the
+  only sequence is `TATAAATATAAA`, then at a rate of `1e-50`, `short` gets a cutoff of 1 with a tail
+  chance of 0, and not `none`.
+- **A file that's cut short may not be noticed.** That's so of a cut between two tables, and of most
+  cuts in a FASTA file, which needs no last line end. So check that `zcat` succeeded too, as
+  `set -o pipefail` does.
+- **The same sequences can count twice.** Two spellings of a name, such as `a.fa` and `./a.fa`, count as
+  separate files, and so do links and copies.
+- **Real DNA may match more often than the rate,** since it has repeats, and its letters aren't
+  independent.
+
 ## Time and memory
+
+These figures were measured on one machine. The times vary from run to run, and yours will differ.
 
 A file that's only background isn't kept, and takes only the memory of its longest line. That's any FASTA
 argument of `background`, `scores` or `cutoffs`, and a file that's only given to `--background`.
@@ -156,71 +209,99 @@ table more finely than you need.
 
 ## What's proved, and what's tested
 
-These are proved for every table, background, rate and set of sequences. The claims are stated over a
-list of all words ([src/words.stet](src/words.stet)) and the rows that each table has to hold
-([src/rows.stet](src/rows.stet)).
+In short, the arithmetic and the search are proved. For every table, background, rate and set of
+sequences, the chances and cutoffs are those that listing every word would give, and `scan` and `tally`
+report just the right matches. Reading the command line and the files is mostly only tested, and so is
+turning a fraction into text. Memory is tested, and speed is only measured by hand.
 
-- The scores that it finds are exactly the attainable ones, and their word counts, chances and tail
-  chances are those that listing every word would give.
-- The cutoff is the lowest attainable score whose tail chance is at most the rate, and there's none
-  only if no score qualifies.
-- If letters are drawn independently at the background's frequencies, the chance that one window reaches
-  the cutoff on a given strand is at most the rate. Real DNA, with its repeats, may match more often.
-- Without `--best`, `scan` prints a row for each window with no unknown letter that reaches the cutoff,
-  once for each such strand, and no other row. So ties are treated alike. That covers every motif, file
-  and sequence, in that order, and each row has its right place, word and score, and its own motif's
-  tail chance.
-- With `--best`, it prints just those of these rows that have their motif's highest score in their
-  sequence, in the same order. So a sequence with any match has a row, and no tie is left out.
-- `scan` prints each motif's totals. They're right over all the files, and the same with `--best`. The
-  windows with an unknown letter are counted as skipped, and the rest as scored.
-- `tally` prints a row for each motif and file, in that order, with `scan`'s cutoff. It counts just the
-  matches that `scan` prints without `--best`, and its windows add up to `scan`'s totals. Its counts of
-  sequences are right, and so are the expected number and the ratio, before they're turned into text.
-- `scores` prints a row for each attainable score of each motif, and `cutoffs` one for each motif.
-- Each FASTA name is read once, even if it's both scanned and background. Two spellings of one file
-  count as two files.
-- The background is measured from just the `--background` files, or from all the files if you choose no
-  background. A base's frequency is in proportion to its count plus its complement's. Under `--gc`, each
-  base has exactly its share.
-- `background`, `scores` and `cutoffs` give their files only to the reader that counts letters, and never
-  to the one that keeps sequences.
-- A file's rows in `scan` and `tally` depend on the other files only through the background. If you
-  choose one, nothing but your `--gc` share or your `--background` files goes into it.
-- No file is read if a FASTA argument directly follows `-b FILE`, if a name is given twice in one role,
-  if `scores` or `cutoffs` has both a FASTA argument and a chosen background, or if `cutoffs` has neither.
-  Telling an operand from an option or its value is only tested.
-- Any other well-formed command, however many files it names, is refused only if a file is unreadable
-  or invalid, or there's no usable background. A background is unusable if the `--background` files
-  give some letter no chance, or if you choose none and no sequence has a known letter.
-- If a file is refused, no result has been printed.
-- A table counts as too large just when some word's positive scores, or its negative ones, add up to
-  more than 64 bits hold. With any other table, no score overflows, the search for its cutoff ends, and
-  the report doesn't crash, apart from what's listed below.
+### Proved
 
-The proofs begin with the tables, letters and rate that the readers return, and end where a chance is
-turned into text. So these are only tested:
+The claims are stated over a list of all words ([src/words.stet](src/words.stet)), and the rows that each
+table has to hold ([src/rows.stet](src/rows.stet)).
 
-- reading the command line, the rate, the share and the files, which includes noticing that a file is
-  damaged or a table is cut short, and accepting each file that's sound
-- that every line of a file that's only background is counted, and that the file is refused just when it
-  would be if it were scanned. Counting one line's letters is proved.
-- which letters are unknown, which base each other one stands for, as U does for T, which base is its
-  complement, and which strand is printed as `+`
-- the equal frequencies that `scores` uses with no FASTA
-- quoting a name, which the tests check by reading each table back with a CSV reader
-- reducing a fraction to its lowest terms, rounding it, and printing a ratio or `NA`
-- the table that `background` prints, the line about each cutoff on standard error, error messages and
-  exit codes
-- that `--best` changes nothing else on standard error
-- the memory that a background, long sequences, `tally` and `--best` take. Speed is only measured by hand.
+**The chances and cutoffs are exact.** The program finds exactly the scores that some word has, with the
+word counts, chances and tail chances that listing every word would give. The cutoff is the lowest of
+those scores whose tail chance is at most the rate, and there's none only if no score qualifies. So a
+random window reaches it on a given strand no more often than the rate. `scores` prints a row for each
+score of each motif, and `cutoffs` a row for each motif.
+
+**`scan` prints every match, and nothing else.** It has a row for each window with no unknown letter that
+reaches the cutoff, once for each such strand, so ties are treated alike. The rows cover every motif, file
+and sequence, in that order, and each has its right place, word, score and tail chance. With `--best`, it
+prints just those that have their motif's highest score in their sequence, in the same order and with
+every tie. Either way it prints each motif's right totals over all the files.
+
+**`tally` agrees with `scan`.** It prints a row for each motif and file, in that order, with `scan`'s
+cutoff. It counts just the matches that `scan` prints without `--best`, and its windows add up to `scan`'s
+totals. Its counts of sequences are right, and so are the expected number and the ratio, before they're
+turned into text.
+
+**The background is the one that you asked for.** It's measured from just the `--background` files, or
+from all the FASTA arguments if you choose none. A base's frequency is in proportion to its count plus its
+complement's, and under `--gc` each base has exactly its share. A file's rows in `scan` and `tally` depend
+on the other files only through the background.
+
+**Each FASTA name is read once,** even if it's both scanned and background. `background`, `scores` and
+`cutoffs` give their files only to the reader that counts letters, and never to the one that keeps
+sequences.
+
+**A command is refused only for a reason, and before any result is printed.** No file is read if a FASTA
+argument directly follows `-b FILE`, if a name is given twice in one role, if `scores` or `cutoffs` has
+both a FASTA argument and a chosen background, or if `cutoffs` has neither. Any other well-formed command,
+however many files it names, is refused only if a file is unreadable or invalid, or there's no usable
+background. A background is unusable if the `--background` files give some letter no chance, or if you
+choose none and no sequence has a known letter.
+
+**No score overflows.** A table counts as too large, and is refused, just when some word's positive
+scores, or its negative ones, add up to more than 64 bits hold. With any other table, the search for its
+cutoff ends and the report doesn't crash, apart from what's checked at run time, below.
+
+### Only tested
+
+The proofs begin with the tables, letters and rate that the readers return, and end where a fraction is
+turned into text. So these things are only tested:
+
+- **Reading.** That covers the command line, including which arguments are options or their values, and
+  the rate, the share and the files. It includes accepting each sound file, and noticing one that's
+  damaged or a table that's cut short. For a file that's only background, counting one line's letters is
+  proved. That every line is counted, and that the file is refused just when it would be if it were
+  scanned, are only tested.
+- **The alphabet.** Tests check which letters are unknown, which base each other one stands for, which
+  base is its complement, and which strand is printed as `+`. They also check the equal frequencies that
+  `scores` uses with no FASTA.
+- **Printing.** That covers quoting a name, reducing and rounding a fraction, and printing a ratio or
+  `NA`. It also covers the table that `background` prints, the line about each cutoff on standard error,
+  that `--best` changes nothing else there, the error messages and the exit codes.
+- **Memory.** A script measures what a background, long sequences, `tally` and `--best` take.
 
 The tests compare all that each command prints with a model that lists every word, on several motifs
 and files, with T and U mixed, under each kind of background and with the files in every role. They cut
-generated motif files at every byte. They also check the built program against Python: every match in
-40 million letters, all of the half a million rows of a scan in which every window matches, the tallies
-and best matches of both, a run with 5,000 files, and the examples on this page.
+generated motif files at every byte, and read each table back with a CSV reader. They also check the built
+program against Python: every match in 40 million letters, all of the half a million rows of a scan in
+which every window matches, the tallies and best matches of both, a run with 5,000 files, and the commands
+on this page.
+
+### Checked at run time
 
 A few things aren't proved not to crash, and are checked at run time instead: the readers, the counts
 of letters, windows and matches, rounding and reducing a fraction, and the stack that multiplying big
 numbers needs. No proof covers running out of memory, or output that can't be written.
+
+## Working on it
+
+`stet prove --thorough` checks the proofs, and `stet test --thorough --scripts` runs all the tests.
+[NOTES.md](NOTES.md) has the rules that a change has to keep.
+
+| In src/ | What's there |
+|-|-|
+| main, command_line | the commands, and what's checked before any file is read |
+| inputs, fasta, motif_file, syntax | reading the files |
+| background, measuring, sample | the background, and where it comes from |
+| dna, motif, fraction, distribution, cutoff | the exact chances, and the cutoff |
+| scan, walk | finding the matches |
+| report, tables/ | printing each command's table |
+| words, rows, proofs/ | what the claims mean, and their lemmas, which never run |
+| end_to_end/, model.tests | tests of whole commands, by subject, and the slow model |
+
+The scripts in test/ run the built program on large inputs. Their arithmetic, the slow model and the
+claims' definitions repeat the program's work on purpose, so keep them apart from the code that they check.
