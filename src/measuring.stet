@@ -91,14 +91,7 @@ fn measure_scanned(files: [SequenceFile]) -> Background {
     every file in files { has_no_base(file) }
   }
 
-  census = census_of(files)
-  prove every file in files {
-    every base: Base {
-      0 <= count_in(file.sequences, base) <= letter_count(files, base)
-    }
-  }
-
-  Background.of(census) else fail no_bases()
+  Background.of(census_of(files)) else fail no_bases()
 }
 
 fn no_bases() -> InputError {

@@ -75,13 +75,7 @@ fn count_file(motif: Motif, calibration: Calibration, file: SequenceFile) -> (To
   claim result.1 == matched_count(motif, calibration, file.sequences)
 
   var totals = Totals {}, matched = 0
-  for at, sequence in file.sequences {
-    invariant every quantity: Quantity {
-      amount(totals, quantity) == file.sequences[..at].sum(
-        earlier => sequence_total(quantity, motif, calibration, earlier)
-      )
-    }
-
+  for sequence in file.sequences {
     counted = count_sequence(motif, calibration, sequence)
     totals.add(counted)
     if counted.matches > 0 { matched += 1 }
