@@ -5,6 +5,7 @@ import os
 import random
 import subprocess
 import tempfile
+from concurrent.futures import ThreadPoolExecutor
 from fractions import Fraction
 
 from support import C, TG, rows_of, write_fasta, write_motifs
@@ -119,6 +120,13 @@ def check_that_long_sequences_take_a_byte_a_letter():
 
 write_motifs("tg.txt", tg=TG)
 write_motifs("c.txt", c=C)
-check_that_a_background_is_counted_and_not_kept()
-check_that_unprinted_matches_are_not_kept()
-check_that_long_sequences_take_a_byte_a_letter()
+
+# One after another, these would take nearly a minute. Each run's memory is its own process's.
+with ThreadPoolExecutor(3) as pool:
+    checks = [
+        pool.submit(check_that_a_background_is_counted_and_not_kept),
+        pool.submit(check_that_unprinted_matches_are_not_kept),
+        pool.submit(check_that_long_sequences_take_a_byte_a_letter),
+    ]
+for check in checks:
+    check.result()
